@@ -1,0 +1,42 @@
+// A song, and what it means for two songs to be by one artist.
+import text_search
+import unicode
+import ./times { Length }
+
+pub type Song {
+  pub readonly length: Length,
+  pub readonly artist: Text,
+  pub readonly title: Text,
+  // Two songs are by one artist if they have the same key.
+  pub readonly artist_key: Text,
+}
+
+pub fn Song.new(length: Length, artist: Str, title: Str) -> Song {
+  Song { length, artist, title, artist_key: name_key(artist) }
+}
+
+// The log and the library are often typed by different people. A listener can't hear case, accents
+// or spacing, so those mustn't get an artist past the gap.
+fn name_key(name: Str) -> Text {
+  unicode.words(text_search.fold(name)).join(" ").replace("’", "'")
+}
+
+pub fn Song.is_same_track(self, other: Song) -> Bool {
+  @length == other.length
+    and @artist_key == other.artist_key
+    and name_key(@title) == name_key(other.title)
+}
+
+test "an artist is the same however the name is typed" {
+  spelling = each("SINÉAD O'CONNOR", "sinead  o'connor", "Sine\u{301}ad\u{a0}O’Connor")
+  expect name_key(spelling) == name_key("Sinéad O'Connor")
+  expect name_key("Queen") != name_key("Queen Latifah")
+}
+
+test "another edit of a song is another track" {
+  album = Song(225, "Björk", "Jóga")
+  expect album.is_same_track(Song(225, "bjork", "joga"))
+  expect not album.is_same_track(
+    each(Song(200, "Björk", "Jóga"), Song(225, "Björk", "Isobel"), Song(225, "Eno", "Jóga"))
+  )
+}
