@@ -1,0 +1,120 @@
+// The day's log: its slots, their airtimes, and the swap that moves them.
+import idmap { Id, IdMap }
+import ./song { Song }
+import ./times { TimeOfDay }
+
+// The times are in seconds from the midnight before the log begins. The planned ones are those that
+// the slot had when the log was opened.
+pub data Slot { song: Id<Song>, start: Int, planned_start: Int, planned_end: Int }
+
+pub type Log {
+  // Holds the library's songs and the slots'. A slot's song needn't be in the library.
+  pub readonly songs: IdMap<Song>,
+  pub readonly slots: List<Slot>,
+}
+  // Every slot has a song.
+  claim every slot in @slots { @songs.has(slot.song) }
+  // Each slot starts exactly when the one before it ends.
+  claim every at in 1..@slots.size {
+    @slots[at].start == @slots[at - 1].start + @songs.at(@slots[at - 1].song).length
+  }
+
+// Returns a log that plays these songs one after another.
+pub fn Log.new(first_start: TimeOfDay, plays: [Song]) -> Log {
+  claim result.slots.size == plays.size
+  claim every at in 0..plays.size { result.song_in(at) == plays[at] }
+  claim if plays.size > 0 { result.slots[0].start == first_start }
+  claim every at, slot in result.slots {
+    slot.planned_start == slot.start and slot.planned_end == result.end_of(at)
+  }
+
+  var songs = IdMap<Song>.new(), slots = List<Slot>(), start: Int = first_start
+  for play in plays {
+    end = start + play.length
+    slots.push(Slot { song: songs.add(play), start, planned_start: start, planned_end: end })
+    start = end
+  }
+
+  Log { songs, slots }
+}
+
+pub fn Log.song_in(self, at: Size) -> read Song {
+  require at < @slots.size
+
+  @songs.at(@slots[at].song)
+}
+
+pub fn Log.end_of(self, at: Size) -> Int {
+  require at < @slots.size
+
+  @slots[at].start + @song_in(at).length
+}
+
+// Makes these songs available for swaps, and returns their ids.
+pub fn Log.load_library(edit self, library: [Song]) -> List<Id<Song>> {
+  claim @slots == old @slots
+  claim every at in 0..@slots.size { @song_in(at) == (old self).song_in(at) }
+
+  var ids = List<Id<Song>>()
+  for song in library { ids.push(@songs.add(song)) }
+  ids
+}
+
+// Puts the song in this slot, and moves every later slot by the change in length.
+pub fn Log.swap(edit self, at: Size, song: Id<Song>) {
+  require at < @slots.size, @songs.has(song)
+
+  // Only that slot's song changes.
+  claim identical(@songs, old @songs) and @slots.size == old @slots.size
+  claim every other, slot in @slots {
+    slot.song == if other == at { song } else { (old @slots)[other].song }
+  }
+
+  // It keeps its start, and so do the slots before it.
+  claim every earlier in 0..=at { @slots[earlier].start == (old @slots)[earlier].start }
+
+  // A song of equal length changes no airtime.
+  claim if @songs.at(song).length == (old self).song_in(at).length {
+    every other, slot in @slots { slot.start == (old @slots)[other].start }
+  }
+
+  // The end of the slot's hour drifts by the change in length, and from the same plan.
+  claim @hour_of(at).drift - (old self).hour_of(at).drift
+    == @song_in(at).length - (old self).song_in(at).length
+  claim every other, slot in @slots {
+    slot.planned_start == (old @slots)[other].planned_start
+      and slot.planned_end == (old @slots)[other].planned_end
+  }
+
+  shift = Int(@songs.at(song).length) - @song_in(at).length
+  @slots[at].song = song
+  for later in at + 1..@slots.size { @slots[later].start += shift }
+}
+
+// `drift` is how much later than planned the hour ends, and is negative if it ends early.
+pub data Hour { top: Int, end: Int, drift: Int }
+
+// A slot stays in the hour that it was planned for, even if a swap pushes it past the top of the
+// next. Otherwise the hour would lose a whole song, and seem to end early.
+fn Slot.top_of_hour(self) -> Int { @planned_start - @planned_start.floor_mod(times.hour) }
+
+fn Log.last_of_hour(self, at: Size) -> Size {
+  require at < @slots.size
+  claim at <= result < @slots.size
+  claim every other in at..=result { @slots[other].top_of_hour() == @slots[at].top_of_hour() }
+  claim result + 1 == @slots.size or @slots[result + 1].top_of_hour() != @slots[at].top_of_hour()
+
+  top = @slots[at].top_of_hour()
+  var last = at
+  while last + 1 < @slots.size and @slots[last + 1].top_of_hour() == top { last += 1 }
+  last
+}
+
+// Returns the hour that this slot belongs to.
+pub fn Log.hour_of(self, at: Size) -> Hour {
+  require at < @slots.size
+
+  last = @last_of_hour(at)
+  end = @end_of(last)
+  Hour { top: @slots[at].top_of_hour(), end, drift: end - @slots[last].planned_end }
+}
