@@ -1,5 +1,6 @@
 // The day's log: its slots, their airtimes, and the swap that moves them.
 import idmap { Id, IdMap }
+import ./separation { Opening, is_separated, keeps_gap }
 import ./song { Song }
 import ./times { TimeOfDay }
 
@@ -8,6 +9,8 @@ import ./times { TimeOfDay }
 pub data Slot { song: Id<Song>, start: Int, planned_start: Int, planned_end: Int }
 
 pub type Log {
+  // The station's minimum gap between plays by one artist, in seconds.
+  pub readonly gap: Size,
   // Holds the library's songs and the slots'. A slot's song needn't be in the library.
   pub readonly songs: IdMap<Song>,
   pub readonly slots: List<Slot>,
@@ -20,8 +23,8 @@ pub type Log {
   }
 
 // Returns a log that plays these songs one after another.
-pub fn Log.new(first_start: TimeOfDay, plays: [Song]) -> Log {
-  claim result.slots.size == plays.size
+pub fn Log.new(gap: Size, first_start: TimeOfDay, plays: [Song]) -> Log {
+  claim result.gap == gap and result.slots.size == plays.size
   claim every at in 0..plays.size { result.song_in(at) == plays[at] }
   claim if plays.size > 0 { result.slots[0].start == first_start }
   claim every at, slot in result.slots {
@@ -35,7 +38,7 @@ pub fn Log.new(first_start: TimeOfDay, plays: [Song]) -> Log {
     start = end
   }
 
-  Log { songs, slots }
+  Log { gap, songs, slots }
 }
 
 pub fn Log.song_in(self, at: Size) -> read Song {
@@ -52,7 +55,7 @@ pub fn Log.end_of(self, at: Size) -> Int {
 
 // Makes these songs available for swaps, and returns their ids.
 pub fn Log.load_library(edit self, library: [Song]) -> List<Id<Song>> {
-  claim @slots == old @slots
+  claim @gap == old @gap and @slots == old @slots
   claim every at in 0..@slots.size { @song_in(at) == (old self).song_in(at) }
 
   var ids = List<Id<Song>>()
@@ -60,31 +63,39 @@ pub fn Log.load_library(edit self, library: [Song]) -> List<Id<Song>> {
   ids
 }
 
-// Puts the song in this slot, and moves every later slot by the change in length.
+// Puts the song in this slot, and moves every later slot by the change in length. Fails with a
+// Refusal if that wouldn't keep the gap.
 pub fn Log.swap(edit self, at: Size, song: Id<Song>) {
   require at < @slots.size, @songs.has(song)
-
-  // Only that slot's song changes.
-  claim identical(@songs, old @songs) and @slots.size == old @slots.size
-  claim every other, slot in @slots {
-    slot.song == if other == at { song } else { (old @slots)[other].song }
+  claim succeeds == keeps_gap(old self, at, (old @songs).at(song))
+  claim if succeeds {
+    is_separated(self) and @slots[at].song == song
+  } else {
+    identical(self, old self)
   }
 
-  // It keeps its start, and so do the slots before it.
+  // No other slot's song changes, and neither does the plan.
+  claim @gap == old @gap and identical(@songs, old @songs) and @slots.size == old @slots.size
+  claim every other, slot in @slots {
+    was = (old @slots)[other]
+    (other == at or slot.song == was.song)
+      and slot.planned_start == was.planned_start
+      and slot.planned_end == was.planned_end
+  }
+
+  // The slot keeps its start, and so do those before it.
   claim every earlier in 0..=at { @slots[earlier].start == (old @slots)[earlier].start }
 
   // A song of equal length changes no airtime.
-  claim if @songs.at(song).length == (old self).song_in(at).length {
+  claim if @song_in(at).length == (old self).song_in(at).length {
     every other, slot in @slots { slot.start == (old @slots)[other].start }
   }
 
-  // The end of the slot's hour drifts by the change in length, and from the same plan.
+  // The end of the slot's hour drifts by the change in length.
   claim @hour_of(at).drift - (old self).hour_of(at).drift
     == @song_in(at).length - (old self).song_in(at).length
-  claim every other, slot in @slots {
-    slot.planned_start == (old @slots)[other].planned_start
-      and slot.planned_end == (old @slots)[other].planned_end
-  }
+
+  if Opening(self, at).refusal(@songs.at(song)) is some(refusal) { fail refusal }
 
   shift = Int(@songs.at(song).length) - @song_in(at).length
   @slots[at].song = song

@@ -2,7 +2,7 @@ import ./times { hour }
 
 // Four songs of 20 minutes from 23:00, so the last one begins the hour after midnight.
 fn late_log() -> Log {
-  Log(23 * hour, ["A", "B", "C", "D"].map(artist => Song(1200, artist, "Title")))
+  Log(1800, 23 * hour, ["A", "B", "C", "D"].map(artist => Song(1200, artist, "Title")))
 }
 
 fn Log.swap_in(edit self, at: Size, song: Song) { @swap(at, @load_library([song])[0]) }
@@ -39,4 +39,10 @@ test "a slot that's moved across the top of an hour stays in its own" {
   change = each(-60, 1300)
   log.swap_in(0, Song(1200 + change, "E", "Other"))
   expect log.hour_of(0) == Hour { top: 23 * hour, end: 24 * hour + change, drift: change }
+}
+
+test "a swap that would break the gap is refused, and changes nothing" {
+  var log = late_log()
+  expect log.swap_in(1, Song(900, "D", "Too soon")) fails :artist_nearby(3)
+  expect log.slots == late_log().slots
 }

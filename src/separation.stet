@@ -1,0 +1,179 @@
+// Artist separation: which songs can go in a slot and leave every artist's plays the gap apart.
+//
+// A swap moves all the later slots together. So it changes the rest between two plays only if they
+// are on either side of the slot, and the new song's own neighbors stay as near as they were,
+// however long it is. That lets one pass over the log answer for every song in the library.
+import ./log { Log }
+import ./song { Song }
+
+// The rule itself. The gap runs from the end of one play to the start of the next.
+pub spec fn is_separated(log: Log) -> Bool {
+  every later in 0..log.slots.size {
+    every earlier in 0..later {
+      if log.song_in(earlier).artist_key == log.song_in(later).artist_key {
+        log.slots[later].start - (log.slots[earlier].start + log.song_in(earlier).length) >= log.gap
+      }
+    }
+  }
+}
+
+// The same rule, for the log as it would be with this song in this slot.
+pub spec fn keeps_gap(log: Log, at: Size, song: Song) -> Bool {
+  require at < log.slots.size
+
+  every later in 0..log.slots.size {
+    every earlier in 0..later {
+      first = if earlier == at { song } else { log.song_in(earlier) }
+      second = if later == at { song } else { log.song_in(later) }
+      shift = song.length - log.song_in(at).length
+      end = log.slots[earlier].start + (if earlier > at { shift } else { 0 }) + first.length
+      start = log.slots[later].start + (if later > at { shift } else { 0 })
+      if first.artist_key == second.artist_key { start - end >= log.gap }
+    }
+  }
+}
+
+// Two slots that have the same artist.
+pub data Pair { earlier: Size, later: Size }
+
+pub type Refusal =
+  // This pair is too close already, and no song in the slot would change that.
+  | clash_elsewhere(Pair)
+  // The song's artist also has this slot, which is too near.
+  | artist_nearby(slot: Size)
+  // The song would leave this pair too close, as would any that's shorter than `shortest`.
+  | too_short(Pair, shortest: Int)
+
+// What the rest of the log asks of the song in one slot.
+pub type Opening {
+  clash: Pair?,
+  // The artists that play within the gap of the slot, each with a slot that it has there.
+  nearby: Map<Text, Size>,
+  // Of the pairs that the slot lies between, the one that needs the longest song, and that length.
+  tightest: (Pair, Int)?,
+}
+
+pub fn Opening.new(log: Log, at: Size) -> Opening {
+  require at < log.slots.size
+  claim every song: Song { (result.refusal(song) is none) == keeps_gap(log, at, song) }
+
+  proof in_order(log, log.slots.size)
+  pairs = repeats(log, at)
+  clash = pairs.first_where(pair => not pair.spans(at) and shortfall(log, pair) > 0)
+  tightest = pairs.filter(pair => pair.spans(at)).max_by(pair => shortfall(log, pair))
+  Opening {
+    clash,
+    nearby: nearby_artists(log, at),
+    tightest: tightest.map(pair => (pair, log.song_in(at).length + shortfall(log, pair))),
+  }
+}
+
+// Among the first `count` slots, none starts until all those before it have ended.
+proof fn in_order(log: Log, count: Int) {
+  require 0 <= count <= log.slots.size
+  claim every later in 0..count {
+    every earlier in 0..later {
+      log.slots[earlier].start + log.song_in(earlier).length <= log.slots[later].start
+    }
+  }
+
+  if count > 0 { in_order(log, count - 1) }
+}
+
+// Returns why the song can't go in the slot, or none if it can.
+pub fn Opening.refusal(self, song: Song) -> Refusal? {
+  if @clash is some(pair) { return :clash_elsewhere(pair) }
+  if @nearby.get(song.artist_key) is some(slot) { return :artist_nearby(slot) }
+  if @tightest is some((pair, shortest)) and song.length < shortest {
+    return :too_short(pair, shortest)
+  }
+
+  none
+}
+
+fn Pair.spans(self, at: Size) -> Bool { @earlier < at < @later }
+
+// Returns how much more rest the pair needs, which is 0 or less if it has enough.
+fn shortfall(log: Log, pair: Pair) -> Int {
+  log.gap - (log.slots[pair.later].start - log.end_of(pair.earlier))
+}
+
+spec fn is_repeat(log: Log, at: Size, earlier: Int, later: Int) -> Bool {
+  0 <= earlier < later < log.slots.size
+    and earlier != at
+    and later != at
+    and log.song_in(earlier).artist_key == log.song_in(later).artist_key
+}
+
+// Each repeat before `end` has one of these pairs inside it.
+spec fn covers_repeats(log: Log, at: Size, pairs: [Pair], end: Int) -> Bool {
+  every later in 0..end {
+    every earlier in 0..later {
+      if is_repeat(log, at, earlier, later) {
+        any pair in pairs { pair.later == later and earlier <= pair.earlier }
+      }
+    }
+  }
+}
+
+// Pairs each play with the same artist's one before it, as if this slot were empty.
+fn repeats(log: Log, at: Size) -> List<Pair> {
+  claim every pair in result { is_repeat(log, at, pair.earlier, pair.later) }
+  claim covers_repeats(log, at, result, log.slots.size)
+
+  var pairs = List<Pair>(), latest = Map<Text, Size>()
+  for later in 0..log.slots.size {
+    invariant every pair in pairs { is_repeat(log, at, pair.earlier, pair.later) }
+    invariant covers_repeats(log, at, pairs, later)
+    invariant every key, slot in latest {
+      slot < later and slot != at and log.song_in(slot).artist_key == key
+    }
+
+    invariant every slot in 0..later {
+      slot == at or (latest.get(log.song_in(slot).artist_key) is some(last) and slot <= last)
+    }
+
+    if later == at { continue }
+    artist = log.song_in(later).artist_key
+    if latest.get(artist) is some(earlier) { pairs.push(Pair { earlier, later }) }
+    latest[artist] = later
+  }
+
+  pairs
+}
+
+fn nearby_artists(log: Log, at: Size) -> Map<Text, Size> {
+  require at < log.slots.size
+  claim every key, slot in result {
+    slot < log.slots.size and is_near(log, at, slot) and log.song_in(slot).artist_key == key
+  }
+
+  claim every slot in 0..log.slots.size {
+    if is_near(log, at, slot) { result.has(log.song_in(slot).artist_key) }
+  }
+
+  var nearby = Map<Text, Size>()
+  for other in 0..log.slots.size {
+    if is_near(log, at, other) { nearby[log.song_in(other).artist_key] = other }
+  }
+
+  nearby
+}
+
+fn is_near(log: Log, at: Size, other: Size) -> Bool {
+  other != at and shortfall(log, Pair { earlier: min(at, other), later: max(at, other) }) > 0
+}
+
+// Returns true if this slot's artist also plays within the gap of it, as a log may when it's
+// opened.
+pub fn has_clash(log: Log, at: Size) -> Bool {
+  require at < log.slots.size
+
+  for other in 0..log.slots.size {
+    if is_near(log, at, other) and log.song_in(other).artist_key == log.song_in(at).artist_key {
+      return true
+    }
+  }
+
+  false
+}
