@@ -1,0 +1,120 @@
+// The two text files. A library's lines are `LENGTH | ARTIST | TITLE`, and a log's have `START | `
+// in front of that. Both may have blank lines, and comments that begin with #.
+import unicode
+import ./log { Log }
+import ./song { Song }
+import ./times { TimeOfDay, length_text, time_of_day, time_text }
+
+pub type Problem =
+  | missing_field
+  | bad_start
+  | bad_length
+  | control_character
+  | not_back_to_back(expected: TimeOfDay)
+
+pub type Error = bad_line(number: Int, Problem) | no_slots
+
+fn Problem.message(self) -> Text {
+  match self {
+    :missing_field => "expected LENGTH | ARTIST | TITLE, after START | in a log"
+    :bad_start => "expected a start time such as 23:05:00"
+    :bad_length => "expected a length such as 3:45, above nothing and under a day"
+    :control_character => "the line has a control character"
+    :not_back_to_back(expected) =>
+      "this slot should start at {time_text(expected)}, when the one before it ends"
+  }
+}
+
+pub fn Error.message(self) -> Text {
+  match self {
+    :bad_line(number, problem) => "line {number}: {problem.message()}"
+    :no_slots => "the log has no slots"
+  }
+}
+
+// Returns the line without the space around it, or none if it's blank or a comment.
+fn entry_in(line: Str) -> Str? {
+  entry = unicode.trim(line.trim_prefix("\u{feff}"))
+  if entry.is_empty() or entry.starts_with("#") { none } else { entry }
+}
+
+fn each_entry(text: Str, handle: fn(Str) fails Problem) {
+  for index, line in text.split('\n').list() {
+    entry = entry_in(line) else continue
+    handle(entry) catch problem { fail Error.bad_line(index + 1, problem) }
+  }
+}
+
+// The title is the rest of the line, so it may have a | in it.
+fn parse_song(entry: Str) -> Song {
+  // Otherwise a file whose lines end in a bare CR would be one song, and a swap would erase it.
+  if entry.bytes.any(byte => byte < ' ' and byte != '\t') { fail Problem.control_character }
+
+  (digits, some(names)) = entry.cut('|') else fail Problem.missing_field
+  (artist, some(title)) = names.cut('|') else fail Problem.missing_field
+  if unicode.trim(artist).is_empty() or unicode.trim(title).is_empty() {
+    fail Problem.missing_field
+  }
+
+  length = times.parse_length(unicode.trim(digits)) else fail Problem.bad_length
+  Song(length, unicode.trim(artist), unicode.trim(title))
+}
+
+fn parse_slot(entry: Str) -> (TimeOfDay, Song) {
+  (time, some(rest)) = entry.cut('|') else fail Problem.missing_field
+  start = times.parse_time(unicode.trim(time)) else fail Problem.bad_start
+  (start, parse_song(rest))
+}
+
+pub fn parse_library(text: Str) -> List<Song> {
+  var songs = List<Song>()
+  each_entry(text, entry => songs.push(parse_song(entry)))
+  songs
+}
+
+// A hole or an overlap is refused, since a swap would have to both close it and leave it alone.
+pub fn parse_log(text: Str, gap: Size) -> Log {
+  claim if succeeds { result.slots.size > 0 and result.gap == gap }
+
+  var plays = List<Song>(), first_start: TimeOfDay = 0, next_start: TimeOfDay = 0
+  each_entry(text, entry => {
+    (start, song) = parse_slot(entry)
+    if plays.is_empty() {
+      first_start = start
+    } else if start != next_start {
+      fail Problem.not_back_to_back(next_start)
+    }
+
+    next_start = time_of_day(Int(start) + song.length)
+    plays.push(song)
+  })
+
+  if plays.is_empty() { fail Error.no_slots }
+  Log(gap, first_start, plays)
+}
+
+// Returns the text that the log was read from, brought up to date. Only what differs is rewritten,
+// so comments, spacing and line endings stay.
+pub fn rewrite_log(text: Str, log: Log) -> Text {
+  var lines = List<Text>(), at = 0
+  for line in text.split('\n') {
+    if entry_in(line) is some(entry) {
+      lines.push(line.replace(entry, rewrite_slot(entry, log.slots[at].start, log.song_in(at))))
+      at += 1
+    } else {
+      lines.push(line)
+    }
+  }
+
+  lines.join("\n")
+}
+
+fn rewrite_slot(entry: Str, start: Int, song: Song) -> Text {
+  (old_start, old_song) = parse_slot(entry) catch _ { panic("the log was read from this text") }
+  if song != old_song {
+    return "{time_text(start)} | {length_text(song.length)} | {song.artist} | {song.title}"
+  }
+
+  if time_of_day(start) == old_start { return entry }
+  "{time_text(start)}{entry.trim_prefix(unicode.trim(entry.cut('|').0))}"
+}

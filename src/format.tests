@@ -1,0 +1,80 @@
+const overnight = """
+  # Friday night
+  23:55:00 | 3:00 | Nina Simone | Sinnerman
+
+  23:58:00 | 4:10 | Björk | Jóga
+  0:02:10  | 2:00 | Can   | Vitamin C | live
+  """
+
+fn swapped(text: Str, at: Size, song: Song) -> Text {
+  var log = parse_log(text, 0)
+  log.swap(at, log.load_library([song])[0])
+  rewrite_log(text, log)
+}
+
+test "a log runs on past midnight" {
+  log = parse_log(overnight, 600)
+  expect log.slots.map(slot => slot.start) == [86_100, 86_280, 86_530]
+  expect log.song_in(2) == Song(120, "Can", "Vitamin C | live")
+}
+
+test "a library may be empty, but a log may not" {
+  expect parse_library("\u{feff}3:00|A|B\r\n# C\r\n") == [Song(180, "A", "B")]
+  expect parse_library("").is_empty()
+  expect parse_log("# Nothing yet\n", 0) fails :no_slots
+}
+
+test "a hole or an overlap is refused" {
+  expect parse_log(overnight.replace("0:02:10", each("0:02:09", "0:02:11")), 0) fails :bad_line(
+    5,
+    :not_back_to_back(130),
+  )
+}
+
+test "a mistake is reported with its line" {
+  expect parse_library(
+    "\n" + each("3:00", "3:00 | A", "3:00 | | B", "3:00 | A | ")
+  ) fails :bad_line(2, :missing_field)
+  expect parse_library("0:00 | A | B") fails :bad_line(1, :bad_length)
+  expect parse_log("3:00 | A | B", 0) fails :bad_line(1, :bad_start)
+  expect parse_log(overnight.cut('\n').1?.replace("\n", "\r") else "", 0) fails :bad_line(
+    1,
+    :control_character,
+  )
+}
+
+test "a swap rewrites its own line and the later times, and nothing else" {
+  expected = overnight
+    .replace("4:10 | Björk | Jóga", "1:00 | Wire | Mannequin")
+    .replace("0:02:10", "23:59:00")
+  song = Song(60, "Wire", "Mannequin")
+  expect swapped(overnight, 1, song) == expected
+  expect swapped("\u{feff}{overnight}\n".replace("\n", "\r\n"), 1, song)
+    == "\u{feff}{expected}\n".replace("\n", "\r\n")
+}
+
+test "a log that hasn't changed is written as it was read" {
+  expect rewrite_log(overnight, parse_log(overnight, 0)) == overnight
+}
+
+test "any library song that's swapped in reads back the same" (
+  length: times.Length,
+  artist: Text,
+  title: Text,
+) {
+  library = parse_library("{length_text(length)}|a{artist}|{title}t") catch _ { return }
+  at = each(0..3)
+  var log = parse_log(overnight, 0)
+  log.swap(at, log.load_library(library)[0])
+  saved = parse_log(rewrite_log(overnight, log), 0)
+  expect saved.slots.map(slot => slot.start) == log.slots.map(slot => slot.start)
+  for other in 0..3 { expect saved.song_in(other) == log.song_in(other) }
+}
+
+test "a damaged log is refused, or else kept as it is" (position: u16, byte: u8) {
+  var bytes = copy overnight.bytes
+  bytes[Int(position) % bytes.size] = byte
+  text = bytes.utf8_lossy()
+  log = parse_log(text, 0) catch _ { return }
+  expect rewrite_log(text, log) == text
+}
