@@ -1,0 +1,21 @@
+// A small station, and the keys that the tests press.
+import system { FakeDisk }
+
+pub const down = "\x1b[B"
+pub const ctrl_q = "\x11"
+
+// With a gap of 10 minutes, Nina Simone's two plays have a minute to spare.
+pub const log_text = """
+  # Friday night
+  23:45:00 | 4:00 | Nina Simone | Sinnerman
+  23:49:00 | 4:00 | Can | Vitamin C
+  23:53:00 | 3:00 | Wire | Mannequin
+  23:56:00 | 4:00 | Björk | Jóga
+  00:00:00 | 3:00 | Nina Simone | Lilac Wine
+  """
+
+pub fn disk() -> FakeDisk {
+  var station = FakeDisk.new()
+  station.files["log.txt"] = copy log_text.bytes
+  station
+}
