@@ -1,0 +1,82 @@
+// Finds library songs by typed letters, and keeps those that can go in a slot.
+import idmap { Id }
+import unicode
+import extra/fuzzy
+import ./log { Log }
+import ./separation { Opening, Refusal, keeps_gap }
+import ./song { Song }
+
+pub type Library { pub readonly ids: List<Id<Song>>, names: List<Text> }
+
+// Makes these the songs that can be swapped into the log.
+pub fn Library.load(edit log: Log, songs: [Song]) -> Library {
+  Library { ids: log.load_library(songs), names: songs.map(song => search_name(song)) }
+}
+
+fn search_name(song: Song) -> Text { "{song.artist} {song.title}" }
+
+// A capital would make the match depend on case, and "Abba" would then miss ABBA.
+fn query(typed: Str) -> fuzzy.Query { fuzzy.query(unicode.lower(typed)) }
+
+// Returns every song that matches, with the best first.
+pub fn Library.matches(self, typed: Str) -> List<Id<Song>> {
+  query(typed).best_match_indexes(@names, @names.size).map(index => @ids[index])
+}
+
+// The matches that would break the gap: how many there are, and the best one with its reason.
+pub data HeldBack { count: Size, best: Id<Song>, reason: Refusal }
+
+pub data Offers { songs: List<Id<Song>>, held_back: HeldBack? }
+
+// A song is offered if it keeps the gap, and isn't the one that's being replaced.
+pub fn Offers.new(log: Log, at: Size, matches: [Id<Song>]) -> Offers {
+  require at < log.slots.size
+  claim every id in result.songs { log.songs.has(id) and keeps_gap(log, at, log.songs.at(id)) }
+  claim every id in matches {
+    song = log.songs.at(id)
+    if keeps_gap(log, at, song) and not song.is_same_track(log.song_in(at)) { result.songs.has(id) }
+  }
+
+  opening = Opening(log, at)
+  var songs = List<Id<Song>>(), held_back: HeldBack? = none
+  for id in matches {
+    song = log.songs.at(id)
+    if song.is_same_track(log.song_in(at)) { continue }
+    match opening.refusal(song) {
+      none => songs.push(id)
+      some(reason) => if edit held_back is some(held) {
+        held.count += 1
+      } else {
+        held_back = HeldBack { count: 1, best: id, reason }
+      }
+    }
+  }
+
+  Offers { songs, held_back }
+}
+
+// One character as a person sees it, and whether it's one of those that were typed.
+pub data Letter { text: Text, is_lit: Bool }
+
+pub data LitSong { artist: List<Letter>, title: List<Letter> }
+
+pub fn light(song: Song, typed: Str) -> LitSong {
+  name = search_name(song)
+  offsets = query(typed).match_offsets(name)
+  LitSong {
+    artist: letters(song.artist, 0, offsets),
+    title: letters(song.title, name.size - song.title.size, offsets),
+  }
+}
+
+// `first` is where the text begins in the name that the offsets refer to.
+fn letters(text: Str, first: Int, offsets: [Size]) -> List<Letter> {
+  var result = List<Letter>(), start = first
+  for grapheme in unicode.graphemes(text) {
+    end = start + grapheme.size
+    result.push(Letter { text: grapheme, is_lit: offsets.any(offset => start <= offset < end) })
+    start = end
+  }
+
+  result
+}
