@@ -2,6 +2,7 @@
 import io
 import ./format
 import ./log { Log }
+import ./song { Song }
 
 pub data Failure { message: Text }
 
@@ -13,6 +14,11 @@ pub fn open_log(path: Path, gap: Size) -> (LogFile, Log) {
   text = read_file(path)
   log = format.parse_log(text, gap) catch e { fail invalid(path, e) }
   (LogFile { path, text }, log)
+}
+
+pub fn read_library(path: Path) -> List<Song> {
+  text = read_file(path)
+  format.parse_library(text) catch e { fail invalid(path, e) }
 }
 
 fn read_file(path: Path) -> Text {

@@ -2,6 +2,7 @@
 import system { FakeDisk }
 
 pub const down = "\x1b[B"
+pub const escape = "\x1b"
 pub const ctrl_q = "\x11"
 
 // With a gap of 10 minutes, Nina Simone's two plays have a minute to spare.
@@ -14,8 +15,16 @@ pub const log_text = """
   00:00:00 | 3:00 | Nina Simone | Lilac Wine
   """
 
+pub const library_text = """
+  4:12 | Nick Drake | Pink Moon
+  2:59 | Neil Young | Harvest Moon
+  4:00 | Television | Marquee Moon
+  3:30 | Nina Simone | Feeling Good
+  """
+
 pub fn disk() -> FakeDisk {
   var station = FakeDisk.new()
   station.files["log.txt"] = copy log_text.bytes
+  station.files["library.txt"] = copy library_text.bytes
   station
 }

@@ -1,4 +1,4 @@
-// songswap LOG --gap DURATION
+// songswap LOG LIBRARY --gap DURATION
 //
 // Finds replacement songs for the slots of a music log.
 import cli
@@ -10,13 +10,14 @@ import extra/term_ui as ui
 import ./app { App }
 import ./view
 
-// Swaps songs in the music log LOG.
+// Swaps songs from LIBRARY into the music log LOG.
 data Options {
   log: cli.File,
+  library: cli.File,
   gap: Gap,  // the least time between plays by one artist, such as 30m
 }
 
-Options is cli.Cli { log as "LOG", gap as "--gap DURATION" }
+Options is cli.Cli { log as "LOG", library as "LIBRARY", gap as "--gap DURATION" }
 
 type Gap = Duration where it >= 0s, "can't be negative"
 
@@ -41,7 +42,7 @@ fn main() -> u8 {
 
   // Airtimes are whole seconds, so a fraction of one needs the next.
   gap = options.gap.micros().ceil_div(1_000_000)
-  var app = App.open(options.log.path(), gap) catch e {
+  var app = App.open(options.log.path(), options.library.path(), gap) catch e {
     return io.report(1, "songswap: {system.unquoted_line(e.message)}")
   }
 

@@ -4,7 +4,7 @@ import system { FakeDisk, FakeEnv, FakeLog, FakeStdin, FakeStdout }
 import unix { FakeTerminal }
 import ./fixtures { ctrl_q }
 
-with Env = FakeEnv { vars: Map(), arguments: ["log.txt", "--gap", "10m"] },
+with Env = FakeEnv { vars: Map(), arguments: ["log.txt", "library.txt", "--gap", "10m"] },
   Fs, Disk, FileInfo, FileControl = fixtures.disk(),
   Log = FakeLog.new(),
   Signals = FakeSignals.new(),

@@ -3,8 +3,11 @@ import extra/term_ui as ui
 import extra/tui { Style }
 import ./app { App }
 import ./log { Hour, Log }
+import ./picker
 import ./separation
 import ./times { change_text, length_text, time_text }
+
+pub const log_name = "log"
 
 const muted = Style { dim: true }
 const alarm = Style { color: :red, bold: true }
@@ -21,21 +24,36 @@ const slot_columns = [
 // This runs again after every key, so change the state only inside a handler.
 pub fn show(edit app: App) {
   log_panel(edit app)
+  picker.show(edit app)
   if ui.is_pressed(:char('q'), mods: :ctrl, help: "quit") { ui.quit() }
   ui.key_help()
 }
 
 fn log_panel(edit app: App) {
   ui.panel("Log, with artists {length_text(app.log.gap)} apart", () => {
-    slot = ui.table_list("log", slot_columns, app.log.slots.size, app.slot, (at, column) => {
+    slot = ui.table_list(log_name, slot_columns, app.log.slots.size, app.slot, (at, column) => {
       slot_cell(app.log.value, at, column)
     })
 
-    app.move_to(slot)
+    if slot != app.slot { app.move_to(slot) }
+    if ui.is_pressed(:enter, help: "choose a song (or just type)") { ui.focus(picker.input_name) }
+    ui.on_event(event => start_search(edit app, event))
 
     hour = app.log.hour_of(app.slot)
     ui.label(hour_text(hour), style: if hour.drift == 0 { muted } else { moved })
   })
+}
+
+// Typing in the log begins a new search.
+fn start_search(edit app: App, event: tui.Event) -> Bool {
+  match event {
+    :key(:char(letter), :plain) => app.search_for("{letter}")
+    :paste(text) => app.search_for(text.words().list().join(" "))
+    else => return false
+  }
+
+  ui.focus(picker.input_name)
+  true
 }
 
 fn slot_cell(log: Log, at: Size, column: Size) {

@@ -1,12 +1,12 @@
 // A Session runs the view with no terminal.
-import ./fixtures { down }
+import ./fixtures { down, escape }
 
 with Fs, Disk, FileInfo, FileControl = fixtures.disk()
 
 type Desk { app: App, session: ui.Session }
 
 fn Desk.new(gap: Size = 600, size: (Int, Int) = (80, 24)) -> Desk {
-  var desk = Desk { app: App.open("log.txt", gap), session: ui.Session.new(size) }
+  var desk = Desk { app: App.open("log.txt", "library.txt", gap), session: ui.Session.new(size) }
   _ = desk.render()
   desk
 }
@@ -32,6 +32,43 @@ test "the screen shows the log, and the end of the selected slot's hour" {
 test "plays that are already too close are marked" {
   var desk = Desk(gap: 661)
   expect desk.press("").count("! Nina Simone") == 2
+}
+
+test "typing lists the songs that fit, with their change in length" {
+  var desk = Desk()
+  screen = desk.press("{down}moon")
+  expect screen.contains("4:12 +0:12 Nick Drake Pink Moon")
+  expect screen.contains("4:00 0:00 Television Marquee Moon")
+  expect screen.count("Harvest Moon") == 1
+  expect screen.contains("1 held back. Harvest Moon: under 3:00 puts Nina Simone too close")
+}
+
+test "the typed letters are lit" {
+  var desk = Desk()
+  _ = desk.press("{down}drake moo")
+  lit = desk.render().runs().flat_map(row => row.filter(run => run.style.color == :green))
+  expect lit.map(run => run.text) == ["Drake", "Moo"]
+}
+
+test "the screen says why nothing is offered" {
+  var desk = Desk()
+  expect desk.press("{down}good").contains("Feeling Good: Nina Simone also plays at 00:00:00")
+  expect desk.press("x").contains("No song matches")
+
+  Fs.files["log.txt"] = copy "{fixtures.log_text}\n00:03:00 | 3:00 | Low | Words".bytes
+  var clashing = Desk(gap: 661)
+  _ = clashing.press(down.repeat(5))
+  expect clashing.press("pink")
+    .contains("Nina Simone is too close already, at 23:45:00 and 00:00:00")
+}
+
+test "the arrows choose a song while searching, and a slot again after Esc" {
+  var desk = Desk()
+  _ = desk.press("{down}moon{down}")
+  expect desk.app.slot == 1 and desk.app.choice == 1
+  _ = desk.press(escape)
+  expect desk.press(down).contains("Harvest Moon") and desk.app.typed.is_empty()
+  expect desk.app.slot == 2 and desk.app.choice == 0
 }
 
 test "a screen of any size can be drawn" (columns: u8, rows: u8) {

@@ -6,8 +6,10 @@ from pty_driver import DOWN, Program
 
 log = Path("log.txt")
 log.write_text("23:57:00 | 3:00 | Can | Vitamin C\n00:00:00 | 2:00 | Wire | Mannequin\n")
+Path("library.txt").write_text("4:12 | Nick Drake | Pink Moon\n3:30 | Can | Moonshake\n")
 
-with Program("log.txt", "--gap", "10m") as program:
+with Program("log.txt", "library.txt", "--gap", "10m") as program:
     program.wait_for("ends at 00:00:00")
     program.press(DOWN, "ends at 00:02:00")
+    program.press("moon", "Moonshake: Can also plays at 23:57:00")
     program.quit()

@@ -1,0 +1,88 @@
+// The lower half of the screen: what's been typed, and the songs that could go in the slot.
+import extra/term_ui as ui
+import extra/tui { Run, Style }
+import ./app { App }
+import ./log { Log }
+import ./search { HeldBack, Letter }
+import ./times { change_text, length_text, time_text }
+import ./view
+
+pub const input_name = "search"
+
+const lit = Style { color: :green, bold: true, underline: true }
+
+const song_columns = [
+  ui.TableColumn { title: "Length", width: :fixed(8), align: :right },
+  ui.TableColumn { title: "Change", width: :fixed(8), align: :right },
+  ui.TableColumn { title: "Artist", width: :weighted(2) },
+  ui.TableColumn { title: "Title", width: :weighted(3) },
+]
+
+pub fn show(edit app: App) {
+  start = time_text(app.log.slots[app.slot].start)
+  ui.panel("Replace {app.log.song_in(app.slot).title} at {start}", () => {
+    var typed = copy app.typed
+    _ = ui.text_input(input_name, edit typed, placeholder: "Type part of a title or an artist")
+    if typed != app.typed { app.search_for(typed) }
+
+    song_list(edit app)
+    ui.label(summary(app), style: Style { dim: not app.offers.songs.is_empty() })
+    if ui.is_pressed(:escape, help: "back to the log") {
+      app.search_for("")
+      ui.focus(view.log_name)
+    }
+  })
+}
+
+fn song_list(edit app: App) {
+  choice = ui.table_list(
+    "songs",
+    song_columns,
+    app.offers.songs.size,
+    app.choice,
+    takes_focus: false,
+    (row, column) => song_cell(app, row, column),
+  )
+  app.choose(choice)
+}
+
+fn song_cell(app: App, row: Size, column: Size) {
+  song = app.log.songs.at(app.offers.songs[row])
+  change = Int(song.length) - app.log.song_in(app.slot).length
+  match column {
+    0 => ui.label(length_text(song.length), align: :right)
+    1 => ui.label(change_text(change), align: :right)
+    2 => lit_label(search.light(song, app.typed).artist)
+    else => lit_label(search.light(song, app.typed).title)
+  }
+}
+
+fn lit_label(letters: [Letter]) {
+  runs = letters.map(letter => {
+    Run { text: letter.text, style: if letter.is_lit { lit } else { Style {} } }
+  })
+
+  ui.styled_text(runs, wraps: false)
+}
+
+fn summary(app: App) -> Text {
+  if app.offers.held_back is some(held) {
+    return "{held.count.with_commas()} held back. {reason_text(app.log.value, held)}"
+  }
+
+  if app.offers.songs.is_empty() { "No song matches" } else { "" }
+}
+
+fn reason_text(log: Log, held: HeldBack) -> Text {
+  song = log.songs.at(held.best)
+  match held.reason {
+    :artist_nearby(slot) =>
+      "{song.title}: {song.artist} also plays at {time_text(log.slots[slot].start)}"
+    :too_short(pair, shortest) =>
+      "{song.title}: under {length_text(shortest)} puts {log.song_in(pair.later).artist} too close"
+    :clash_elsewhere(pair) => {
+      starts = [pair.earlier, pair.later].map(slot => time_text(log.slots[slot].start))
+      "{log.song_in(pair.later).artist} is too close already, at {starts.join(" and ")}"
+    }
+  }
+}
