@@ -3,7 +3,9 @@
 import ./files { LogFile }
 import ./log { Log }
 import ./search { Library, Offers }
-import ./separation { keeps_gap }
+import ./separation { is_separated, keeps_gap }
+
+pub type Notice = done(Text) | failed(Text)
 
 // The state is copied at each key, so its large parts are Frozen.
 pub type App {
@@ -15,9 +17,11 @@ pub type App {
   pub readonly offers: Offers,
   // A position in `offers.songs`, or 0 if there are none.
   pub readonly choice: Size = 0,
+  pub readonly is_confirming: Bool = false,
+  pub readonly notice: Notice? = none,
 }
   claim @slot < @log.slots.size
-  claim @choice < @offers.songs.size or @choice == 0
+  claim @choice < @offers.songs.size or (@choice == 0 and not @is_confirming)
 
   // The list is never out of date: each song in it keeps the gap, in this slot of this log.
   claim every id in @offers.songs {
@@ -47,10 +51,39 @@ fn App.show_offers(edit self, slot: Size, typed: Str) {
   @slot = slot
   @typed = typed
   @choice = 0
+  @is_confirming = false
+  @notice = none
 }
 
 pub fn App.choose(edit self, choice: Size) {
-  require choice < @offers.songs.size or choice == 0
+  require choice < @offers.songs.size
 
   @choice = choice
+}
+
+pub fn App.ask_to_swap(edit self) { @is_confirming = not @offers.songs.is_empty() }
+
+pub fn App.cancel_swap(edit self) { @is_confirming = false }
+
+// The screen takes the new log only once the file has it.
+pub fn App.confirm_swap(edit self) {
+  require @is_confirming
+  claim identical(@log, old @log) or (LogFile.saved_with returned _)
+  claim before LogFile.saved_with(_, saved) { is_separated(saved) }
+
+  @is_confirming = false
+  var swapped = copy @log.value
+  swapped.swap(@slot, @offers.songs[@choice]) catch _ { panic("an offer keeps the gap") }
+  file = @file.saved_with(swapped) catch e {
+    @notice = :failed("Not saved: {e.message}")
+    return
+  }
+
+  notice = "Saved: {swapped.song_in(@slot).title} replaces {@log.song_in(@slot).title}"
+  @offers = Offers(swapped, @slot, @library.matches(""))
+  @file = Frozen.of(file)
+  @log = Frozen.of(swapped)
+  @typed = ""
+  @choice = 0
+  @notice = :done(notice)
 }

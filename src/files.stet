@@ -6,6 +6,7 @@ import ./song { Song }
 
 pub data Failure { message: Text }
 
+// `text` is what the file held when this program last read or wrote it.
 pub type LogFile { path: Path, text: Text }
 
 pub fn open_log(path: Path, gap: Size) -> (LogFile, Log) {
@@ -14,6 +15,27 @@ pub fn open_log(path: Path, gap: Size) -> (LogFile, Log) {
   text = read_file(path)
   log = format.parse_log(text, gap) catch e { fail invalid(path, e) }
   (LogFile { path, text }, log)
+}
+
+// Brings the file up to date with the log that was read from it. It won't write over a change that
+// someone else has made.
+pub fn LogFile.saved_with(self, log: Log) -> LogFile {
+  claim if succeeds { io.update returned _ }
+
+  text = format.rewrite_log(@text, log)
+  io.update(@path, contents => {
+    // A save that failed at its last sync has left the new text there, and may be tried again.
+    is_ours = contents is some(bytes) and (bytes == @text.bytes or bytes == text.bytes)
+    if not is_ours {
+      fail Failure { message: "the log file has changed. Quit and open it again" }
+    }
+
+    copy text.bytes
+  }) catch io.Error(e) {
+    fail Failure { message: "{e.unquoted()}" }
+  }
+
+  LogFile { path: @path, text }
 }
 
 pub fn read_library(path: Path) -> List<Song> {

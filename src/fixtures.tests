@@ -22,6 +22,16 @@ pub const library_text = """
   3:30 | Nina Simone | Feeling Good
   """
 
+// The log once Pink Moon is in its second slot.
+pub const swapped_text = """
+  # Friday night
+  23:45:00 | 4:00 | Nina Simone | Sinnerman
+  23:49:00 | 4:12 | Nick Drake | Pink Moon
+  23:53:12 | 3:00 | Wire | Mannequin
+  23:56:12 | 4:00 | Björk | Jóga
+  00:00:12 | 3:00 | Nina Simone | Lilac Wine
+  """
+
 pub fn disk() -> FakeDisk {
   var station = FakeDisk.new()
   station.files["log.txt"] = copy log_text.bytes

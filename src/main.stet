@@ -37,7 +37,7 @@ fn run_on_screen(edit app: App) -> ui.Ending {
   ending
 }
 
-fn main() -> u8 {
+pub fn main() -> u8 {
   options = cli.read<Options>("songswap") catch e { return cli.report(e) }
 
   // Airtimes are whole seconds, so a fraction of one needs the next.

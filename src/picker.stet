@@ -4,6 +4,7 @@ import extra/tui { Run, Style }
 import ./app { App }
 import ./log { Log }
 import ./search { HeldBack, Letter }
+import ./song { Song }
 import ./times { change_text, length_text, time_text }
 import ./view
 
@@ -22,17 +23,39 @@ pub fn show(edit app: App) {
   start = time_text(app.log.slots[app.slot].start)
   ui.panel("Replace {app.log.song_in(app.slot).title} at {start}", () => {
     var typed = copy app.typed
-    _ = ui.text_input(input_name, edit typed, placeholder: "Type part of a title or an artist")
+    is_entered =
+      ui.text_input(input_name, edit typed, placeholder: "Type part of a title or an artist")
     if typed != app.typed { app.search_for(typed) }
 
     song_list(edit app)
     ui.label(summary(app), style: Style { dim: not app.offers.songs.is_empty() })
+
+    // The input takes Enter first, so the second test only puts that key in the help.
+    if is_entered or ui.is_pressed(:enter, help: "swap") { app.ask_to_swap() }
     if ui.is_pressed(:escape, help: "back to the log") {
       app.search_for("")
       ui.focus(view.log_name)
     }
   })
 }
+
+// Enter doesn't confirm, so that holding it down can't swap a song.
+pub fn confirm_dialog(edit app: App) {
+  title = "Swap the song at {time_text(app.log.slots[app.slot].start)}?"
+  ui.dialog("confirm", title, width: :fixed(64), () => {
+    ui.text("Out  {song_text(app.log.song_in(app.slot))}")
+    ui.text("In   {song_text(app.log.songs.at(app.offers.songs[app.choice]))}")
+    if ui.is_pressed(:char('y'), help: "swap and save") or ui.is_pressed(:char('Y')) {
+      app.confirm_swap()
+      ui.focus(view.log_name)
+    }
+
+    if ui.is_pressed(:escape, help: "cancel") or ui.is_pressed(:char('n')) { app.cancel_swap() }
+    ui.key_help()
+  })
+}
+
+fn song_text(song: Song) -> Text { "{length_text(song.length)}  {song.title}, by {song.artist}" }
 
 fn song_list(edit app: App) {
   choice = ui.table_list(
@@ -43,7 +66,7 @@ fn song_list(edit app: App) {
     takes_focus: false,
     (row, column) => song_cell(app, row, column),
   )
-  app.choose(choice)
+  if choice != app.choice { app.choose(choice) }
 }
 
 fn song_cell(app: App, row: Size, column: Size) {

@@ -26,7 +26,14 @@ pub fn show(edit app: App) {
   log_panel(edit app)
   picker.show(edit app)
   if ui.is_pressed(:char('q'), mods: :ctrl, help: "quit") { ui.quit() }
+  match app.notice {
+    some(:done(message)) => ui.label(message, style: Style { color: :green })
+    some(:failed(message)) => ui.text(message, style: alarm)
+    none => ui.label("")
+  }
+
   ui.key_help()
+  if app.is_confirming { picker.confirm_dialog(edit app) }
 }
 
 fn log_panel(edit app: App) {

@@ -1,4 +1,5 @@
 // A Session runs the view with no terminal.
+import ./files
 import ./fixtures { down, escape }
 
 with Fs, Disk, FileInfo, FileControl = fixtures.disk()
@@ -71,6 +72,77 @@ test "the arrows choose a song while searching, and a slot again after Esc" {
   expect desk.app.slot == 2 and desk.app.choice == 0
 }
 
+test "a confirmed swap moves the later slots, shows the drift and is saved" {
+  var desk = Desk()
+  expect desk.press("{down}pink\r").contains("In 4:12 Pink Moon, by Nick Drake")
+  expect Fs.files["log.txt"] == fixtures.log_text
+
+  screen = desk.press("y")
+  expect screen.contains("23:49:00 4:12 Nick Drake") and screen.contains("23:53:12 +0:12 3:00 Wire")
+  expect screen.contains("The 23:00 hour ends at 00:00:12, drift +0:12")
+  expect screen.contains("Saved: Pink Moon replaces Vitamin C")
+  expect Fs.files["log.txt"] == fixtures.swapped_text
+
+  // The swap has made room for a song that was too short before.
+  expect desk.press("{down}harvest\ry").contains("The 23:00 hour ends at 00:00:11, drift +0:11")
+}
+
+test "nothing is swapped without a y, or if nothing is offered" {
+  var desk = Desk()
+  _ = desk.press(down + each("pink\r\r\r\rny", "harvest\ry", "pink\r{escape}"))
+  expect Fs.files["log.txt"] == fixtures.log_text and not desk.app.is_confirming
+}
+
+test "a swap that can't be saved isn't made" {
+  var desk = Desk()
+  Fs.free_bytes = 0
+  screen = desk.press("{down}pink\ry")
+  expect screen.contains("Not saved: log.txt") and screen.contains("23:49:00 4:00 Can Vitamin C")
+  expect Fs.files["log.txt"] == fixtures.log_text
+}
+
+test "someone else's change to the log isn't written over" {
+  var desk = Desk()
+  edited = "{fixtures.log_text}\n# Read the weather"
+  Fs.files["log.txt"] = copy edited.bytes
+  expect desk.press("{down}pink\ry").contains("Not saved: the log file has changed")
+  expect Fs.files["log.txt"] == edited
+}
+
+test "a power cut leaves the old log or the new, and the new once it's called saved" {
+  var desk = Desk()
+  Disk.power_loss_after = each(0..12)
+  is_saved = desk.press("{down}pink\ry").contains("Saved:")
+  Disk.restart(each(0..10))
+  text = Fs.files["log.txt"]
+  expect text == fixtures.swapped_text or (text == fixtures.log_text and not is_saved)
+}
+
+table Step | keys: Str {
+  earlier  | "\x1b[A"
+  later    | down
+  tab      | "\t"
+  letter   | "m"
+  erase    | "\x7f"
+  enter    | "\r"
+  yes      | "y"
+  back     | escape
+  swap     | "\r\ry"
+}
+
+test "whatever is pressed, the file matches the screen and has no clash" (steps: List<Step>) {
+  var desk = Desk()
+  for step in steps.first_items(30) {
+    _ = desk.press(step.keys)
+    (_, saved) = files.open_log("log.txt", 600)
+    expect saved.slots.map(slot => slot.start) == desk.app.log.slots.map(slot => slot.start)
+    for at in 0..5 {
+      expect saved.song_in(at) == desk.app.log.song_in(at) and not separation.has_clash(saved, at)
+    }
+  }
+}
+
 test "a screen of any size can be drawn" (columns: u8, rows: u8) {
-  _ = Desk(size: (Int(columns), Int(rows)))
+  var desk = Desk(size: (Int(columns), Int(rows)))
+  _ = desk.press("{down}moon\r")
 }

@@ -1,0 +1,36 @@
+// Runs two copies of the real main on one simulated machine.
+import extra/tui
+import server/scenarios { HostProcess, becomes_true, read_file, start_command }
+import ./fixtures { down }
+import ./main
+
+fn shows(process: HostProcess, text: Str) -> Bool {
+  var pane = tui.Pane.new(80, 24, 0)
+  _ = pane.push(process.terminal_output().bytes)
+  pane.frame(0).text().contains(text)
+}
+
+test "when two producers swap at once, one is saved and the other is told" with scenarios {
+  station = [("log.txt", fixtures.log_text.bytes), ("library.txt", fixtures.library_text.bytes)]
+  scenarios.run(main.main, autostart: false, files: station, () => {
+    first = start_command("log.txt library.txt --gap 10m", has_terminal: true)
+    second = start_command("log.txt library.txt --gap 10m", has_terminal: true)
+    first.type_text("{down}pink\r")
+    second.type_text("{down}marquee\r")
+    expect becomes_true(5s, () => shows(first, "Swap the song") and shows(second, "Swap the song"))
+
+    first.type_text("y")
+    second.type_text("y")
+    expect becomes_true(5s, () => shows(first, "aved: ") and shows(second, "aved: "))
+
+    with_marquee = fixtures.log_text.replace("Can | Vitamin C", "Television | Marquee Moon")
+    (winner, loser, expected) = if shows(first, "Saved: ") {
+      (first, second, "{fixtures.swapped_text}")
+    } else {
+      (second, first, with_marquee)
+    }
+
+    expect shows(winner, "Saved: ") and shows(loser, "has changed")
+    expect read_file("log.txt") == expected
+  })
+}
