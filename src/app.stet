@@ -10,6 +10,7 @@ pub type Notice = done(Text) | failed(Text)
 // The state is copied at each key, so its large parts are Frozen.
 pub type App {
   file: Frozen<LogFile>,
+  library_path: Path,
   library: Frozen<Library>,
   pub readonly log: Frozen<Log>,
   pub readonly slot: Size = 0,
@@ -33,7 +34,13 @@ pub fn App.open(log_path: Path, library_path: Path, gap: Size) -> App {
   var log = opened
   library = Library.load(edit log, files.read_library(library_path))
   offers = Offers(log, 0, library.matches(""))
-  App { file: Frozen.of(file), library: Frozen.of(library), log: Frozen.of(log), offers }
+  App {
+    file: Frozen.of(file),
+    library_path,
+    library: Frozen.of(library),
+    log: Frozen.of(log),
+    offers,
+  }
 }
 
 pub fn App.move_to(edit self, slot: Size) {
@@ -59,6 +66,23 @@ pub fn App.choose(edit self, choice: Size) {
   require choice < @offers.songs.size
 
   @choice = choice
+}
+
+// Picks up edits to the library file, such as the removal of a track that won't play.
+pub fn App.reload_library(edit self) {
+  songs = files.read_library(@library_path) catch e {
+    @notice = :failed("Not reloaded: {e.message}")
+    return
+  }
+
+  var log = copy @log.value
+  library = Library.load(edit log, songs)
+  @offers = Offers(log, @slot, library.matches(@typed))
+  @library = Frozen.of(library)
+  @log = Frozen.of(log)
+  @choice = 0
+  @is_confirming = false
+  @notice = :done("The library has {songs.size.with_noun("song", "songs")}")
 }
 
 pub fn App.ask_to_swap(edit self) { @is_confirming = not @offers.songs.is_empty() }

@@ -3,6 +3,7 @@ import system { FakeDisk }
 
 pub const down = "\x1b[B"
 pub const escape = "\x1b"
+pub const ctrl_r = "\x12"
 pub const ctrl_q = "\x11"
 
 // With a gap of 10 minutes, Nina Simone's two plays have a minute to spare.

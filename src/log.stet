@@ -53,10 +53,14 @@ pub fn Log.end_of(self, at: Size) -> Int {
   @slots[at].start + @song_in(at).length
 }
 
-// Makes these songs available for swaps, and returns their ids.
+// Replaces the library's songs, and returns the new ones' ids. Each slot keeps the song that it
+// has.
 pub fn Log.load_library(edit self, library: [Song]) -> List<Id<Song>> {
   claim @gap == old @gap and @slots == old @slots
   claim every at in 0..@slots.size { @song_in(at) == (old self).song_in(at) }
+
+  in_use = Set.of(@slots.map(slot => slot.song))
+  @songs.retain((id, _) => in_use.has(id))
 
   var ids = List<Id<Song>>()
   for song in library { ids.push(@songs.add(song)) }

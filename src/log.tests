@@ -46,3 +46,12 @@ test "a swap that would break the gap is refused, and changes nothing" {
   expect log.swap_in(1, Song(900, "D", "Too soon")) fails :artist_nearby(3)
   expect log.slots == late_log().slots
 }
+
+test "a slot keeps its song when the library drops it, and unused songs go" {
+  var log = late_log()
+  ids = log.load_library([Song(1212, "E", "Used"), Song(1200, "F", "Unused")])
+  log.swap(1, ids[0])
+  _ = log.load_library([Song(60, "G", "New")])
+  expect log.song_in(1) == Song(1212, "E", "Used")
+  expect not log.songs.has(ids[1]) and log.songs.size() == 5
+}

@@ -25,6 +25,7 @@ const slot_columns = [
 pub fn show(edit app: App) {
   log_panel(edit app)
   picker.show(edit app)
+  if ui.is_pressed(:char('r'), mods: :ctrl, help: "reload the library") { app.reload_library() }
   if ui.is_pressed(:char('q'), mods: :ctrl, help: "quit") { ui.quit() }
   match app.notice {
     some(:done(message)) => ui.label(message, style: Style { color: :green })

@@ -1,6 +1,6 @@
 // A Session runs the view with no terminal.
 import ./files
-import ./fixtures { down, escape }
+import ./fixtures { ctrl_r, down, escape }
 
 with Fs, Disk, FileInfo, FileControl = fixtures.disk()
 
@@ -118,6 +118,22 @@ test "a power cut leaves the old log or the new, and the new once it's called sa
   expect text == fixtures.swapped_text or (text == fixtures.log_text and not is_saved)
 }
 
+test "Ctrl-R picks up edits to the library, and the log keeps its songs and its drift" {
+  var desk = Desk()
+  _ = desk.press("{down}pink\ry{down}moon")
+  Fs.files["library.txt"] = copy "3:00 | The Police | Walking on the Moon".bytes
+  screen = desk.press(ctrl_r)
+  expect screen.contains("Walking on the Moon") and not screen.contains("Marquee")
+  expect screen.contains("23:49:00 4:12 Nick Drake Pink Moon") and screen.contains("drift +0:12")
+}
+
+test "a library with a mistake in it isn't taken" {
+  var desk = Desk()
+  Fs.files["library.txt"] = copy "3 minutes | The Police | Roxanne".bytes
+  screen = desk.press(ctrl_r)
+  expect screen.contains("Not reloaded: library.txt: line 1") and screen.contains("Marquee Moon")
+}
+
 table Step | keys: Str {
   earlier  | "\x1b[A"
   later    | down
@@ -126,6 +142,7 @@ table Step | keys: Str {
   erase    | "\x7f"
   enter    | "\r"
   yes      | "y"
+  reload   | ctrl_r
   back     | escape
   swap     | "\r\ry"
 }
