@@ -29,9 +29,7 @@ pub fn show(edit app: App) {
 
     song_list(edit app)
     ui.label(summary(app), style: Style { dim: not app.offers.songs.is_empty() })
-
-    // The input takes Enter first, so the second test only puts that key in the help.
-    if is_entered or ui.is_pressed(:enter, help: "swap") { app.ask_to_swap() }
+    if is_entered { app.ask_to_swap() }
     if ui.is_pressed(:escape, help: "back to the log") {
       app.search_for("")
       ui.focus(view.log_name)
@@ -93,7 +91,7 @@ fn summary(app: App) -> Text {
     return "{held.count.with_commas()} held back. {reason_text(app.log.value, held)}"
   }
 
-  if app.offers.songs.is_empty() { "No song matches" } else { "" }
+  if app.offers.songs.is_empty() { "No other song matches" } else { "" }
 }
 
 fn reason_text(log: Log, held: HeldBack) -> Text {

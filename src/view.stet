@@ -30,11 +30,20 @@ pub fn show(edit app: App) {
   match app.notice {
     some(:done(message)) => ui.label(message, style: Style { color: :green })
     some(:failed(message)) => ui.text(message, style: alarm)
-    none => ui.label("")
+    none => ui.label(hint(), style: muted)
   }
 
   ui.key_help()
   if app.is_confirming { picker.confirm_dialog(edit app) }
+}
+
+// The widgets' own keys aren't in the help line.
+fn hint() -> Str {
+  if ui.has_focus(picker.input_name) {
+    "Up and Down choose a song, and Enter swaps it in."
+  } else {
+    "Up and Down choose a slot. Type to find a song for it."
+  }
 }
 
 fn log_panel(edit app: App) {
@@ -44,7 +53,7 @@ fn log_panel(edit app: App) {
     })
 
     if slot != app.slot { app.move_to(slot) }
-    if ui.is_pressed(:enter, help: "choose a song (or just type)") { ui.focus(picker.input_name) }
+    if ui.is_pressed(:enter, help: "choose a song") { ui.focus(picker.input_name) }
     ui.on_event(event => start_search(edit app, event))
 
     hour = app.log.hour_of(app.slot)

@@ -54,7 +54,7 @@ test "the typed letters are lit" {
 test "the screen says why nothing is offered" {
   var desk = Desk()
   expect desk.press("{down}good").contains("Feeling Good: Nina Simone also plays at 00:00:00")
-  expect desk.press("x").contains("No song matches")
+  expect desk.press("x").contains("No other song matches")
 
   Fs.files["log.txt"] = copy "{fixtures.log_text}\n00:03:00 | 3:00 | Low | Words".bytes
   var clashing = Desk(gap: 661)
@@ -65,7 +65,8 @@ test "the screen says why nothing is offered" {
 
 test "the arrows choose a song while searching, and a slot again after Esc" {
   var desk = Desk()
-  _ = desk.press("{down}moon{down}")
+  expect desk.press("").contains("choose a slot")
+  expect desk.press("{down}moon{down}").contains("Enter swaps it in")
   expect desk.app.slot == 1 and desk.app.choice == 1
   _ = desk.press(escape)
   expect desk.press(down).contains("Harvest Moon") and desk.app.typed.is_empty()
