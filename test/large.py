@@ -1,0 +1,38 @@
+#!/usr/bin/env python3
+"""Swaps a song in a month-long log, from a library of 100,000 songs."""
+import time
+from pathlib import Path
+
+from pty_driver import Program
+
+SLOTS = 12_000
+SONGS = 100_000
+
+
+def slot_line(start, song):
+    return f"{start // 3600 % 24:02}:{start // 60 % 60:02}:{start % 60:02} | {song}"
+
+
+plays = [f"3:30 | Artist {n % 50} | Song {n}" for n in range(SLOTS)]
+library = [f"{2 + n % 4}:{n % 60:02} | Artist {n % 5000} | Song {n}" for n in range(SONGS)]
+replacement = "3:42 | Nick Drake | Pink Moon"
+
+log = Path("log.txt")
+log.write_text("\n".join(slot_line(210 * n, song) for n, song in enumerate(plays)))
+Path("library.txt").write_text("\n".join(library + [replacement]))
+
+with Program("log.txt", "library.txt", "--gap", "2h") as program:
+    for keys, expected in [
+        ("", "no drift"),
+        ("song 99999", "Song 99999"),
+        ("\x15pink\r", "Swap the song"),  # Ctrl-U clears the search.
+        ("y", "drift +0:12"),
+        ("\x12", "100,001 songs"),
+    ]:
+        began = time.monotonic()
+        program.press(keys, expected) if keys else program.wait_for(expected)
+        print(f"{keys!r}: {time.monotonic() - began:.3f} s")
+    program.quit()
+
+later = [slot_line(210 * n + 12, plays[n]) for n in range(1, SLOTS)]
+assert log.read_text().splitlines() == [slot_line(0, replacement)] + later
