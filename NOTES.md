@@ -13,3 +13,16 @@
 5. No library song is held back that would keep the gap.
 6. The drift that's shown is how far the end of the slot's hour has really moved.
 7. A swap that the screen calls saved is in the log file, and saving loses nothing else that's in the file.
+
+## Other rules
+- A log with a hole or an overlap between slots is refused, with the line and the expected time. A swap couldn't both close it and leave the earlier times alone. A log with no slots is refused too.
+- A length is from one second to under a day, written M:SS or H:MM:SS. A title may contain `|`, and an artist may not.
+- Two artists are the same if their names differ only in case, accents, spacing or a curly apostrophe. "The Cure" and "Cure" are different artists, and so are "A" and "A feat. B".
+- The search ignores case and accents, and its words may come in any order. With nothing typed, the list is in the library's order.
+- A slot's own song isn't offered for it, unless the length differs. A song that's elsewhere in the log is offered if it keeps the gap.
+- Below the list is a count of the matches that were held back, and the reason for the best of them. In the log, a red `!` marks plays that are already too close.
+- A slot's song needn't be in the library, and keeps the log's length even if the library gives another. The library file is never written.
+- Each swap is saved at once, and there's no undo. Comments, line endings and untouched lines stay as they were.
+- If the save fails, the swap isn't made on the screen. If the log file has changed since it was opened, swaps are refused until it's opened again.
+- A library that can't be read at Ctrl-R is reported, and the one before it stays in use.
+- The exit code is 0 after Ctrl-Q, 130 after Ctrl-C, 1 for a bad file or no terminal, and 2 for a bad command line.
