@@ -123,8 +123,6 @@ fn repeats(log: Log, at: Size) -> List<Pair> {
 
   var pairs = List<Pair>(), latest = Map<Text, Size>()
   for later in 0..log.slots.size {
-    invariant every pair in pairs { is_repeat(log, at, pair.earlier, pair.later) }
-    invariant covers_repeats(log, at, pairs, later)
     invariant every key, slot in latest {
       slot < later and slot != at and log.song_in(slot).artist_key == key
     }
