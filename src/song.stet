@@ -33,6 +33,12 @@ test "an artist is the same however the name is typed" {
   expect name_key("Queen") != name_key("Queen Latifah")
 }
 
+test "a space or a long dash doesn't make another artist" {
+  expect name_key("Simon&Garfunkel") == name_key("Simon & Garfunkel")
+  expect name_key("ZZTop") == name_key("ZZ Top")
+  expect name_key("Jay\u{2015}Z") == name_key("Jay-Z")
+}
+
 test "another edit of a song is another track" {
   album = Song(225, "Björk", "Jóga")
   expect album.is_same_track(Song(225, "bjork", "joga"))

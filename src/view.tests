@@ -164,3 +164,70 @@ test "a screen of any size can be drawn" (columns: u8, rows: u8) {
   var desk = Desk(size: (Int(columns), Int(rows)))
   _ = desk.press("{down}moon\r")
 }
+
+// This log and library come from different places, and spell names in different ways.
+const blues_log = """
+  22:00:00 | 3:00 | B.B. King | The Thrill Is Gone
+  22:03:00 | 4:00 | Wire | Mannequin
+  22:07:00 | 3:00 | Low | Words
+  """
+
+const typeset_library = """
+  3:30 | B. B. King | Sweet Little Angel
+  3:00 | B. B. King | The Thrill Is Gone
+  4:10 | Journey | Don’t Stop Believin’
+  3:13 | Fleetwood Mac | Don't Stop
+  2:50 | The Go\u{2010}Go’s | Vacation
+  """
+
+fn blues_desk(gap: Size = 1800) -> Desk {
+  Fs.files["log.txt"] = copy blues_log.bytes
+  Fs.files["library.txt"] = copy typeset_library.bytes
+  Desk(gap)
+}
+
+fn Desk.offered(self) -> List<Text> { @app.offers.songs.map(id => @app.log.songs.at(id).title) }
+
+test "an artist isn't offered straight after himself, though the library spaces his name" {
+  var desk = blues_desk()
+  screen = desk.press("{down}angel")
+  expect desk.offered().is_empty()
+  expect screen.contains("1 held back. Sweet Little Angel: B. B. King also plays at 22:00:00")
+  _ = desk.press("\ry")
+  expect Fs.files["log.txt"] == blues_log
+}
+
+test "an artist who is spelled in two ways is offered at exactly the gap, and no nearer" {
+  var at_gap = blues_desk(gap: 240), too_near = blues_desk(gap: 241)
+  _ = at_gap.press("{down}{down}angel")
+  expect at_gap.offered() == ["Sweet Little Angel"]
+  expect too_near.press("{down}{down}angel").contains("1 held back")
+  expect too_near.offered().is_empty()
+}
+
+test "a slot's own song isn't offered under another spelling" {
+  var desk = blues_desk()
+  expect desk.press("thrill").contains("No other song matches")
+}
+
+test "plays are marked if their artists differ only in spaces and marks" {
+  artists = [
+    "AC/DC",
+    "AC / DC",
+    "Jay-Z",
+    "Jay\u{2010}Z",
+    "Queen",
+    "Queen Latifah",
+    "BB King",
+    "B.B. King",
+  ]
+  var text = ""
+  for at, artist in artists { text.add("{time_text(180 * at)} | 3:00 | {artist} | Song\n") }
+  Fs.files["log.txt"] = copy text.bytes
+
+  var desk = Desk(gap: 1800, size: (80, 40))
+  screen = desk.press("")
+  for at, artist in artists {
+    expect screen.contains("3:00 {if at < 4 { "! " } else { "" }}{artist} Song")
+  }
+}
