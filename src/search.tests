@@ -1,3 +1,6 @@
+import random
+import ./spellings { names, respelled }
+
 const library_songs = [
   Song(200, "Beck", "Movie Theme for No One"),
   Song(200, "ABBA", "Waterloo"),
@@ -31,6 +34,19 @@ test "the artist matches too, whatever the case, accents or order of words" {
 
 test "with nothing typed, all that fit are offered in order, apart from the slot's own song" {
   expect titles_for("") == ["Movie Theme for No One", "Waterloo", "Pink Moon", "Jóga"]
+}
+
+test "a slot's own song is left out however it's written, and no other song is" (seed: u64) {
+  var rng = random.new(seed)
+  for title in names {
+    own = Song(200, respelled("The Go-Go's", edit rng), respelled(title, edit rng))
+    songs =
+      names.map(name => Song(200, respelled("The Go-Go's", edit rng), respelled(name, edit rng)))
+    var log = Log(600, 0, [own])
+    ids = log.load_library(songs)
+    offered = Offers(log, 0, ids).songs
+    for at, name in names { expect offered.has(ids[at]) == (name != title) }
+  }
 }
 
 test "a match that would break the gap is held back, with its reason" {

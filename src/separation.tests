@@ -1,3 +1,6 @@
+import random
+import ./search
+import ./spellings { names, respelled }
 import ./times
 
 // Each letter is an artist's song of 100 seconds.
@@ -61,5 +64,22 @@ test "matches a simple model" (
     var swapped = copy plays
     swapped[at] = other
     expect (refusal_in(log, at, other.0.name, other.1) is none) == model_is_separated(swapped, gap)
+  }
+}
+
+test "an artist keeps the gap however the name is written, and holds back nobody else" (seed: u64) {
+  var rng = random.new(seed)
+  for playing in names {
+    for other in names {
+      is_same = playing == other
+      first = Song(100, respelled(playing, edit rng), "First")
+      second = Song(100, respelled(other, edit rng), "Second")
+      expect has_clash(Log(1, 0, [first, second]), 0) == is_same
+
+      var log = Log(1, 0, [first, Song(100, "Wire", "Mannequin")])
+      ids = log.load_library([second])
+      expect search.Offers(log, 1, ids).songs.is_empty() == is_same
+      if is_same { expect log.swap(1, ids[0]) fails :artist_nearby(0) }
+    }
   }
 }
