@@ -1,6 +1,7 @@
 # Notes
 
 ## Open questions
+- **Should look-alike characters make one artist?** README.md's rule names only case, accents, certain marks and spaces. Ignoring case and accents also makes "æ" equal "ae", "ß" equal "ss" and a full-width character equal the plain one, and takes ʻ ʼ ′ as `'`, „ ″ as `"` and − as `-`. That's kept in comparing names, since telling them apart could let an artist past the gap.
 - **Where is the gap measured from?** The spec says that plays are "at least the minimum gap apart". Here it runs from the end of one play to the start of the next. That's the stricter reading, so whatever is offered also passes from start to start.
 - **What if the log already has two plays too close together?** The spec says "every pair", so a song is offered only if the whole log is clean after the swap, even where the pair comes before the slot. The screen names the pair. If no single swap can mend the log, nothing is offered until the file is mended by hand.
 - **What is "the end of the hour"?** Here a slot belongs to the clock hour that it started in when the log was opened, and the hour ends when its last slot does. Drift is measured from where that end was when the log was opened, and not from the top of the hour.
@@ -9,7 +10,7 @@
 1. Each slot starts exactly when the one before it ends.
 2. A swap changes the song in one slot only, and the slots before it keep their times.
 3. Swapping a song for one of equal length changes no airtime.
-4. No song is offered, or swapped in, that would leave two plays by one artist less than the minimum gap apart anywhere in the log.
+4. No song is offered, or swapped in, that would leave two plays by one artist less than the minimum gap apart anywhere in the log, however the spaces and marks in the artist's name are written.
 5. No library song is held back that would keep the gap.
 6. The drift that's shown is how far the end of the slot's hour has really moved.
 7. A swap that the screen calls saved is in the log file, and saving loses nothing else that's in the file.
@@ -17,7 +18,7 @@
 ## Other rules
 - A log with a hole or an overlap between slots is refused, with the line and the expected time. A swap couldn't both close it and leave the earlier times alone. A log with no slots is refused too.
 - A length is from one second to under a day, written M:SS or H:MM:SS. A title may contain `|`, and an artist may not.
-- Two artists are the same if their names differ only in case, accents, spacing or a curly apostrophe. "The Cure" and "Cure" are different artists, and so are "A" and "A feat. B".
+- In comparing names, a space is any Unicode white space, such as a tab or a no-break space. The zero-width U+200B isn't one.
 - The search ignores case and accents, and its words may come in any order. With nothing typed, the list is in the library's order.
 - A slot's own song isn't offered for it, unless the length differs. A song that's elsewhere in the log is offered if it keeps the gap.
 - Below the list is a count of the matches that were held back, and the reason for the best of them. In the log, a red `!` marks plays that are already too close.

@@ -28,6 +28,13 @@ The library has a line for each song.
 
     3:30 | Ruby Calloway | Moon over Marlow
 
+## Names
+A typeset mark counts as the keyboard's own: ‘ and ’ as `'`, “ and ” as `"`, and the hyphens and dashes U+2010 to U+2015 as `-`.
+
+Two artists are the same if their names differ only in case, accents, those marks or spaces, even a space that one has and the other lacks. So "B. B. King" is "B.B. King", and "ZZTop" is "ZZ Top". That decides the gap and the `!` marks. The artist and the title are compared in the same way to tell whether a library song is the slot's own.
+
+No other likeness is guessed. "BB King" and "B.B. King" are different artists, as are "The Cure" and "Cure", and "A" and "A feat. B". Names are shown and saved exactly as their file spells them.
+
 ## What's proved
 These hold for every log, library and gap:
 - Each slot has a song, and starts exactly when the one before it ends.

@@ -15,10 +15,25 @@ pub fn Song.new(length: Length, artist: Str, title: Str) -> Song {
   Song { length, artist, title, artist_key: name_key(artist) }
 }
 
-// The log and the library are often typed by different people. A listener can't hear case, accents
-// or spacing, so those mustn't get an artist past the gap.
+// The log and the library are often typed by different people. A listener can't hear case, accents,
+// typeset marks or spaces, so those mustn't get an artist past the gap.
 fn name_key(name: Str) -> Text {
-  unicode.words(text_search.fold(name)).join(" ").replace("’", "'")
+  unicode.words(text_search.fold(with_keyboard_marks(name))).join("")
+}
+
+// Returns the text with the keyboard's own marks in place of typeset ones.
+fn with_keyboard_marks(text: Str) -> Text {
+  var result = ""
+  for char in text.chars {
+    result.push_char(match char {
+      '‘' | '’' => '\''
+      '“' | '”' => '"'
+      '\u{2010}'..='\u{2015}' => '-'
+      else => char
+    })
+  }
+
+  result
 }
 
 pub fn Song.is_same_track(self, other: Song) -> Bool {
