@@ -22,6 +22,12 @@ fn Desk.press(edit self, keys: Str) -> Text {
   @render().text().words().list().join(" ")
 }
 
+// Returns each run of lit letters on the screen.
+fn Desk.lit(edit self) -> List<Text> {
+  lit = @render().runs().flat_map(row => row.filter(run => run.style.color == :green))
+  lit.map(run => run.text)
+}
+
 test "the screen shows the log, and the end of the selected slot's hour" {
   var desk = Desk()
   screen = desk.press("")
@@ -47,8 +53,7 @@ test "typing lists the songs that fit, with their change in length" {
 test "the typed letters are lit" {
   var desk = Desk()
   _ = desk.press("{down}drake moo")
-  lit = desk.render().runs().flat_map(row => row.filter(run => run.style.color == :green))
-  expect lit.map(run => run.text) == ["Drake", "Moo"]
+  expect desk.lit() == ["Drake", "Moo"]
 }
 
 test "the screen says why nothing is offered" {
@@ -230,4 +235,32 @@ test "plays are marked if their artists differ only in spaces and marks" {
   for at, artist in artists {
     expect screen.contains("3:00 {if at < 4 { "! " } else { "" }}{artist} Song")
   }
+}
+
+test "a title is found with either apostrophe, or with none" {
+  var desk = blues_desk()
+  _ = desk.press(down + each("don't stop", "don’t stop", "dont stop"))
+  expect desk.offered().sorted() == ["Don't Stop", "Don’t Stop Believin’"]
+}
+
+test "an apostrophe is lit like a letter, and so are the right letters after it" {
+  var desk = blues_desk()
+  _ = desk.press(down + each("don't stop", "don’t stop"))
+  expect desk.lit().sorted() == ["Don't", "Don’t", "Stop", "Stop"]
+
+  var other = blues_desk()
+  _ = other.press("{down}believin'")
+  expect other.offered() == ["Don’t Stop Believin’"] and other.lit() == ["Believin’"]
+}
+
+test "an artist is found by the keyboard's marks, and saved with the library's" {
+  var desk = blues_desk()
+  screen = desk.press("{down}go-go's\ry")
+  expect screen.contains("22:03:00 2:50 The Go\u{2010}Go’s Vacation")
+  expect screen.contains("22:05:50 -1:10 3:00 Low") and screen.contains("drift -1:10")
+  expect Fs.files["log.txt"] == """
+    22:00:00 | 3:00 | B.B. King | The Thrill Is Gone
+    22:03:00 | 2:50 | The Go\u{2010}Go’s | Vacation
+    22:05:50 | 3:00 | Low | Words
+    """
 }
