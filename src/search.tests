@@ -1,5 +1,5 @@
 import random
-import ./spellings { names, respelled }
+import ./spellings { names, respelled, with_any_marks }
 
 const library_songs = [
   Song(200, "Beck", "Movie Theme for No One"),
@@ -65,4 +65,45 @@ test "the typed letters are lit, with their accents" {
   lit = light(Song(200, "Björk", "Jo\u{301}ga"), "bjo joga")
   expect marked(lit.artist) == "[B][j][ö]rk" and marked(lit.title) == "[J][o\u{301}][g][a]"
   expect marked(light(Song(200, "Can", "Spoon"), "").title) == "Spoon"
+}
+
+// Returns the positions of the songs that are offered for a slot that any of them could go in.
+fn offered_among(songs: [Song], typed: Str) -> List<Size> {
+  var log = Log(600, 0, [Song(200, "Wire", "Mannequin")])
+  library = Library.load(edit log, songs)
+  Offers(log, 0, library.matches(typed)).songs.filter_map(id => library.ids.find(id))
+}
+
+test "a song is found by its title or its artist, and ranks the same, whatever the marks" (
+  seed: u64,
+) {
+  var rng = random.new(seed)
+  plain = names.flat_map(name => [Song(200, name, "Quiz"), Song(200, "Quiz", name)])
+  typeset = plain.map(song => {
+    Song(200, with_any_marks(song.artist, edit rng), with_any_marks(song.title, edit rng))
+  })
+
+  for at, name in names {
+    for typed in [name, with_any_marks(name, edit rng)] {
+      offered = offered_among(typeset, typed)
+      expect offered.has(2 * at) and offered.has(2 * at + 1)
+      expect offered == offered_among(plain, name)
+    }
+  }
+}
+
+test "just what's typed is lit, in the file's own spelling, whatever the marks" (seed: u64) {
+  var rng = random.new(seed)
+  for name in names {
+    written = with_any_marks(name, edit rng)
+    typed = with_any_marks(name, edit rng)
+    in_full = written.char_list().map(char => if char == ' ' { " " } else { "[{char}]" }).join("")
+    whole = typed.replace(" ", "")
+    expect marked(light(Song(200, written, "Quiz"), whole).artist) == in_full
+    expect marked(light(Song(200, "Zz", written), whole).title) == in_full
+
+    after = light(Song(200, written, "{written} Quiz {written}"), "quiz")
+    expect marked(after.artist) == written
+    expect marked(after.title) == "{written} [Q][u][i][z] {written}"
+  }
 }
