@@ -14,12 +14,13 @@
 5. No library song is held back that would keep the gap.
 6. The drift that's shown is how far the end of the slot's hour has really moved.
 7. A swap that the screen calls saved is in the log file, and saving loses nothing else that's in the file.
+8. A song that can go in the slot is found by typing its title or its artist with the keyboard's own marks.
 
 ## Other rules
 - A log with a hole or an overlap between slots is refused, with the line and the expected time. A swap couldn't both close it and leave the earlier times alone. A log with no slots is refused too.
 - A length is from one second to under a day, written M:SS or H:MM:SS. A title may contain `|`, and an artist may not.
 - In comparing names, a space is any Unicode white space, such as a tab or a no-break space. The zero-width U+200B isn't one.
-- The search ignores case and accents, and its words may come in any order. With nothing typed, the list is in the library's order.
+- The search ignores case and accents. Spaces separate its words, which may come in any order. A mark that matches is lit like any letter. With nothing typed, the list is in the library's order.
 - A slot's own song isn't offered for it, unless the length differs. A song that's elsewhere in the log is offered if it keeps the gap.
 - Below the list is a count of the matches that were held back, and the reason for the best of them. In the log, a red `!` marks plays that are already too close.
 - A slot's song needn't be in the library, and keeps the log's length even if the library gives another. The library file is never written.

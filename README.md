@@ -29,7 +29,7 @@ The library has a line for each song.
     3:30 | Ruby Calloway | Moon over Marlow
 
 ## Names
-A typeset mark counts as the keyboard's own: ‘ and ’ as `'`, “ and ” as `"`, and the hyphens and dashes U+2010 to U+2015 as `-`.
+A typeset mark counts as the keyboard's own: ‘ and ’ as `'`, “ and ” as `"`, and the hyphens and dashes U+2010 to U+2015 as `-`. That goes both ways, in the search and in comparing names, so `don't stop` finds "Don’t Stop Believin’".
 
 Two artists are the same if their names differ only in case, accents, those marks or spaces, even a space that one has and the other lacks. So "B. B. King" is "B.B. King", and "ZZTop" is "ZZ Top". That decides the gap and the `!` marks. The artist and the title are compared in the same way to tell whether a library song is the slot's own.
 

@@ -4,7 +4,7 @@ import unicode
 import extra/fuzzy
 import ./log { Log }
 import ./separation { Opening, Refusal, keeps_gap }
-import ./song { Song }
+import ./song { Song, with_keyboard_marks }
 
 pub type Library { pub readonly ids: List<Id<Song>>, names: List<Text> }
 
@@ -13,10 +13,10 @@ pub fn Library.load(edit log: Log, songs: [Song]) -> Library {
   Library { ids: log.load_library(songs), names: songs.map(song => search_name(song)) }
 }
 
-fn search_name(song: Song) -> Text { "{song.artist} {song.title}" }
+fn search_name(song: Song) -> Text { with_keyboard_marks("{song.artist} {song.title}") }
 
 // A capital would make the match depend on case, and "Abba" would then miss ABBA.
-fn query(typed: Str) -> fuzzy.Query { fuzzy.query(unicode.lower(typed)) }
+fn query(typed: Str) -> fuzzy.Query { fuzzy.query(unicode.lower(with_keyboard_marks(typed))) }
 
 // Returns every song that matches, with the best first.
 pub fn Library.matches(self, typed: Str) -> List<Id<Song>> {
@@ -65,7 +65,7 @@ pub fn light(song: Song, typed: Str) -> LitSong {
   offsets = query(typed).match_offsets(name)
   LitSong {
     artist: letters(song.artist, 0, offsets),
-    title: letters(song.title, name.size - song.title.size, offsets),
+    title: letters(song.title, name.size - searched_size(song.title), offsets),
   }
 }
 
@@ -73,10 +73,13 @@ pub fn light(song: Song, typed: Str) -> LitSong {
 fn letters(text: Str, first: Int, offsets: [Size]) -> List<Letter> {
   var result = List<Letter>(), start = first
   for grapheme in unicode.graphemes(text) {
-    end = start + grapheme.size
+    end = start + searched_size(grapheme)
     result.push(Letter { text: grapheme, is_lit: offsets.any(offset => start <= offset < end) })
     start = end
   }
 
   result
 }
+
+// A typeset mark takes three bytes in the file, and one in the name that's searched.
+fn searched_size(text: Str) -> Size { with_keyboard_marks(text).size }

@@ -22,7 +22,7 @@ fn name_key(name: Str) -> Text {
 }
 
 // Returns the text with the keyboard's own marks in place of typeset ones.
-fn with_keyboard_marks(text: Str) -> Text {
+pub fn with_keyboard_marks(text: Str) -> Text {
   var result = ""
   for char in text.chars {
     result.push_char(match char {
