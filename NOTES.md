@@ -2,9 +2,6 @@
 
 ## Open questions
 - **Should look-alike characters make one artist?** README.md's rule names only case, accents, certain marks and spaces. Ignoring case and accents also makes "æ" equal "ae", "ß" equal "ss" and a full-width character equal the plain one, and takes ʻ ʼ ′ as `'`, „ ″ as `"` and − as `-`. That's kept in comparing names, since telling them apart could let an artist past the gap.
-- **Where is the gap measured from?** The spec says that plays are "at least the minimum gap apart". Here it runs from the end of one play to the start of the next. That's the stricter reading, so whatever is offered also passes from start to start.
-- **What if the log already has two plays too close together?** The spec says "every pair", so a song is offered only if the whole log is clean after the swap, even where the pair comes before the slot. The screen names the pair. If no single swap can mend the log, nothing is offered until the file is mended by hand.
-- **What is "the end of the hour"?** Here a slot belongs to the clock hour that it started in when the log was opened, and the hour ends when its last slot does. Drift is measured from where that end was when the log was opened, and not from the top of the hour.
 
 ## Rules that must always hold
 1. Each slot starts exactly when the one before it ends.
@@ -17,6 +14,9 @@
 8. A song that can go in the slot is found by typing its title or its artist with the keyboard's own marks.
 
 ## Other rules
+- The gap runs from the end of one play to the start of the next.
+- "Every pair" means the whole log, including a pair that was too close when it was opened, even one that comes before the slot. The screen names the pair. If no single swap can mend the log, nothing is offered until the file is mended by hand.
+- A slot belongs to the clock hour that it started in when the log was opened, and the hour ends when its last slot does. Drift is measured from where that end was when the log was opened.
 - A log with a hole or an overlap between slots is refused, with the line and the expected time. A swap couldn't both close it and leave the earlier times alone. A log with no slots is refused too.
 - A length is from one second to under a day, written M:SS or H:MM:SS. A title may contain `|`, and an artist may not.
 - In comparing names, a space is any Unicode white space, such as a tab or a no-break space. The zero-width U+200B isn't one.
