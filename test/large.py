@@ -15,6 +15,7 @@ def slot_line(start, song):
 
 plays = [f"3:30 | Artist {n % 50} | Song {n}" for n in range(SLOTS)]
 library = [f"{2 + n % 4}:{n % 60:02} | Artist {n % 5000} | Song {n}" for n in range(SONGS)]
+library += ["4:10 | Journey | Don’t Stop Believin’", "3:00 | Artist1 | Encore"]
 replacement = "3:42 | Nick Drake | Pink Moon"
 
 log = Path("log.txt")
@@ -25,9 +26,11 @@ with Program("log.txt", "library.txt", "--gap", "2h") as program:
     for keys, expected in [
         ("", "no drift"),
         ("song 99999", "Song 99999"),
-        ("\x15pink\r", "Swap the song"),  # Ctrl-U clears the search.
+        ("\x15don't stop", "Don’t Stop Believin’"),  # Ctrl-U clears the search.
+        ("\x15encore", "Encore: Artist1 also plays at 00:03:30"),
+        ("\x15pink\r", "Swap the song"),
         ("y", "drift +0:12"),
-        ("\x12", "100,001 songs"),
+        ("\x12", "100,003 songs"),
     ]:
         began = time.monotonic()
         program.press(keys, expected) if keys else program.wait_for(expected)
