@@ -18,7 +18,9 @@ pub fn Song.new(length: Length, artist: Str, title: Str) -> Song {
 // The log and the library are often typed by different people. A listener can't hear case, accents,
 // typeset marks or spaces, so those mustn't get an artist past the gap.
 fn name_key(name: Str) -> Text {
-  unicode.words(text_search.fold(with_keyboard_marks(name))).join("")
+  // `fold` misses the capitals of some alphabets.
+  folded = unicode.fold_simple(text_search.fold(with_keyboard_marks(name)))
+  unicode.words(folded).join("")
 }
 
 // Returns the text with the keyboard's own marks in place of typeset ones.
@@ -60,4 +62,20 @@ test "another edit of a song is another track" {
   expect not album.is_same_track(
     each(Song(200, "Björk", "Jóga"), Song(225, "Björk", "Isobel"), Song(225, "Eno", "Jóga"))
   )
+}
+
+test "a name in capitals is the same artist, in every alphabet" {
+  set_time_limit(120s)
+  expect name_key("ᏣᎳᎩ") == name_key("ꮳꮃꭹ") and name_key("ⒶⒷⒷⒶ") == name_key("ⓐⓑⓑⓐ")
+
+  // No letter above U+1FFFF has a capital.
+  for code in 0..0x20000 {
+    letter = Char.of(u32(code)) else continue
+    capital = unicode.upper_char(letter)
+
+    // U+0345 is an accent, which is dropped, though its capital is the letter iota.
+    if capital != letter and letter != '\u{345}' {
+      expect name_key("{capital}") == name_key("{letter}")
+    }
+  }
 }
