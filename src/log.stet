@@ -58,6 +58,8 @@ pub fn Log.end_of(self, at: Size) -> Int {
 pub fn Log.load_library(edit self, library: [Song]) -> List<Id<Song>> {
   claim @gap == old @gap and @slots == old @slots
   claim every at in 0..@slots.size { @song_in(at) == (old self).song_in(at) }
+  claim result.size == library.size
+  claim every at, id in result { @songs.has(id) and @songs.at(id) == library[at] }
 
   in_use = Set.of(@slots.map(slot => slot.song))
   @songs.retain((id, _) => in_use.has(id))

@@ -7,9 +7,20 @@ import ./separation { Opening, Refusal, keeps_gap }
 import ./song { Song, with_keyboard_marks }
 
 pub type Library { pub readonly ids: List<Id<Song>>, names: List<Text> }
+  claim @ids.size == @names.size
+
+// Each id is a song that this log holds, and is searched by that song's own name.
+pub spec fn Library.is_loaded_in(self, log: Log) -> Bool {
+  every at, id in @ids {
+    log.songs.has(id) and @names[at] == search_name(log.songs.at(id))
+  }
+}
 
 // Makes these the songs that can be swapped into the log.
 pub fn Library.load(edit log: Log, songs: [Song]) -> Library {
+  claim result.is_loaded_in(log) and result.ids.size == songs.size
+  claim every at, id in result.ids { log.songs.at(id) == songs[at] }
+
   Library { ids: log.load_library(songs), names: songs.map(song => search_name(song)) }
 }
 
@@ -20,6 +31,11 @@ fn query(typed: Str) -> fuzzy.Query { fuzzy.query(unicode.lower(with_keyboard_ma
 
 // Returns every song that matches, with the best first.
 pub fn Library.matches(self, typed: Str) -> List<Id<Song>> {
+  // The matcher has room for the whole library, and all that it finds is returned, in its order.
+  claim if query(typed).best_match_indexes(@names, @ids.size) returns found {
+    result.size == found.size and every rank, at in found { result[rank] == @ids[at] }
+  }
+
   query(typed).best_match_indexes(@names, @names.size).map(index => @ids[index])
 }
 

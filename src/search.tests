@@ -36,6 +36,45 @@ test "with nothing typed, all that fit are offered in order, apart from the slot
   expect titles_for("") == ["Movie Theme for No One", "Waterloo", "Pink Moon", "Jóga"]
 }
 
+// NOTES.md's words: each word's letters come in order, and the words come in any order.
+fn model_matches(name: Str, typed: Str) -> Bool {
+  typed.words().all(word => {
+    var found = 0
+    for byte in name.bytes {
+      if found < word.size and byte == word[found] { found += 1 }
+    }
+
+    found == word.size
+  })
+}
+
+fn random_word(size: Size, edit rng: random.Rng) -> Text {
+  List.filled_by(size, _ => ["a", "b", "e", "n", "s", "t"][rng.below(6)]).join("")
+}
+
+// The matcher takes other paths for 256 names or more, and for a name that's long or isn't ASCII.
+test "a large library gives each song that matches, once, and no other" (seed: u64) {
+  set_time_limit(120s)
+  var rng = random.new(seed), plain = List<Text>(), songs = List<Song>()
+  for at in 0..600 {
+    artist = random_word(4, edit rng)
+    title = random_word(if at % 200 == 0 { 300 } else { 6 }, edit rng)
+    plain.push("{artist} {title}")
+    songs.push(Song(200, artist, if at % 7 == 0 { title.replace("e", "É") } else { title }))
+  }
+
+  var log = Log(600, 0, [Song(200, "Wire", "Mannequin")])
+  library = Library.load(edit log, songs)
+  for typed in ["", "e", "{random_word(3, edit rng)} {random_word(2, edit rng)}"] {
+    var expected = List<u64>()
+    for at, name in plain {
+      if model_matches(name, typed) { expected.push(library.ids[at].number()) }
+    }
+
+    expect library.matches(typed).map(id => id.number()).sorted() == expected.sorted()
+  }
+}
+
 test "a slot's own song is left out however it's written, and no other song is" (seed: u64) {
   var rng = random.new(seed)
   for title in names {

@@ -25,7 +25,10 @@ Path("library.txt").write_text("\n".join(library + [replacement]))
 with Program("log.txt", "library.txt", "--gap", "2h") as program:
     for keys, expected in [
         ("", "no drift"),
-        ("song 99999", "Song 99999"),
+        # Artists 1 to 35 play within the gap. Each has 20 songs, and Artist 1 has Encore too.
+        ("\t", "701 held back"),
+        ("song", "700 held back"),
+        (" 99999", "Song 99999"),
         ("\x15don't stop", "Don’t Stop Believin’"),  # Ctrl-U clears the search.
         ("\x15encore", "Encore: Artist1 also plays at 00:03:30"),
         ("\x15pink\r", "Swap the song"),
