@@ -33,6 +33,20 @@ pub spec fn keeps_gap(log: Log, at: Size, song: Song) -> Bool {
   }
 }
 
+// The time from the end of one slot to the start of a later one.
+spec fn rest_between(log: Log, earlier: Size, later: Size) -> Int {
+  require earlier < later < log.slots.size
+
+  log.slots[later].start - (log.slots[earlier].start + log.song_in(earlier).length)
+}
+
+// These two slots break the rule.
+spec fn are_too_close(log: Log, earlier: Size, later: Size) -> Bool {
+  earlier < later < log.slots.size
+    and log.song_in(earlier).artist_key == log.song_in(later).artist_key
+    and rest_between(log, earlier, later) < log.gap
+}
+
 // Two slots that have the same artist.
 pub data Pair { earlier: Size, later: Size }
 
@@ -166,6 +180,12 @@ fn is_near(log: Log, at: Size, other: Size) -> Bool {
 // opened.
 pub fn has_clash(log: Log, at: Size) -> Bool {
   require at < log.slots.size
+  claim result == any other in 0..log.slots.size {
+    are_too_close(log, other, at) or are_too_close(log, at, other)
+  }
+
+  // A log that keeps the gap has no marks.
+  claim if is_separated(log) { not result }
 
   for other in 0..log.slots.size {
     if is_near(log, at, other) and log.song_in(other).artist_key == log.song_in(at).artist_key {

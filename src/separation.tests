@@ -67,6 +67,23 @@ test "matches a simple model" (
   }
 }
 
+test "just the plays that are too close are marked" (drawn: List<(Artist, Brief)>, gap: SmallGap) {
+  plays = drawn.first_items(8)
+  log = Log(gap, 0, plays.map(((artist, length)) => Song(length, artist.name, "Title")))
+  var marked = List.filled(plays.size, false)
+  for later in 0..plays.size {
+    for earlier in 0..later {
+      rest = plays[earlier + 1..later].sum(play => Int(play.1))
+      if plays[earlier].0 == plays[later].0 and rest < gap {
+        marked[earlier] = true
+        marked[later] = true
+      }
+    }
+  }
+
+  for at in 0..plays.size { expect has_clash(log, at) == marked[at] }
+}
+
 test "an artist keeps the gap however the name is written, and holds back nobody else" (seed: u64) {
   var rng = random.new(seed)
   for playing in names {

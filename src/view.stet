@@ -74,6 +74,17 @@ fn start_search(edit app: App, event: tui.Event) -> Bool {
 }
 
 fn slot_cell(log: Log, at: Size, column: Size) {
+  require at < log.slots.size
+
+  // The artist's cell is drawn, and has the mark just if the play is too close to another.
+  claim ui.label called
+  claim before ui.label(text, _, _, _, _) {
+    artist = log.song_in(at).artist
+    if column == 3 {
+      text == if separation.has_clash(log, at) { "! {artist}" } else { artist }
+    }
+  }
+
   slot = log.slots[at]
   song = log.song_in(at)
   shift = slot.start - slot.planned_start

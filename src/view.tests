@@ -41,6 +41,12 @@ test "plays that are already too close are marked" {
   expect desk.press("").count("! Nina Simone") == 2
 }
 
+test "the marks go once a swap has mended the log" {
+  var desk = Desk(gap: 661)
+  screen = desk.press("{down}pink\ry")
+  expect screen.contains("Saved: Pink Moon") and not screen.contains("!")
+}
+
 test "typing lists the songs that fit, with their change in length" {
   var desk = Desk()
   screen = desk.press("{down}moon")
