@@ -3,7 +3,7 @@ import idmap { Id }
 import unicode
 import extra/fuzzy
 import ./log { Log }
-import ./separation { Opening, Refusal, keeps_gap }
+import ./separation { Opening, Refusal, is_true_reason, keeps_gap }
 import ./song { Song, with_keyboard_marks }
 
 pub type Library { pub readonly ids: List<Id<Song>>, names: List<Text> }
@@ -44,6 +44,23 @@ pub data HeldBack { count: Size, best: Id<Song>, reason: Refusal }
 
 pub data Offers { songs: List<Id<Song>>, held_back: HeldBack? }
 
+// The slot's own song is neither offered nor held back.
+pub spec fn can_replace(log: Log, at: Size, id: Id<Song>) -> Bool {
+  require at < log.slots.size
+
+  log.songs.get(id) is some(song)
+    and not song.is_same_track(log.song_in(at))
+    and keeps_gap(log, at, song)
+}
+
+spec fn is_held_back(log: Log, at: Size, id: Id<Song>) -> Bool {
+  require at < log.slots.size
+
+  log.songs.get(id) is some(song)
+    and not song.is_same_track(log.song_in(at))
+    and not keeps_gap(log, at, song)
+}
+
 // A song is offered if it keeps the gap, and isn't the one that's being replaced.
 pub fn Offers.new(log: Log, at: Size, matches: [Id<Song>]) -> Offers {
   require at < log.slots.size
@@ -51,6 +68,18 @@ pub fn Offers.new(log: Log, at: Size, matches: [Id<Song>]) -> Offers {
   claim every id in matches {
     song = log.songs.at(id)
     if keeps_gap(log, at, song) and not song.is_same_track(log.song_in(at)) { result.songs.has(id) }
+  }
+
+  // Nothing else is offered, and the offers keep their ranking.
+  claim result.songs == matches.filter(id => can_replace(log, at, id))
+
+  // The count is exact, and the reason is a true one for the best of those songs.
+  spec refused = matches.filter(id => is_held_back(log, at, id))
+  claim match result.held_back {
+    none => refused.is_empty()
+    some(held) => held.count == refused.size
+      and refused.first() == held.best
+      and is_true_reason(held.reason, log, at, log.songs.at(held.best))
   }
 
   opening = Opening(log, at)

@@ -58,6 +58,25 @@ pub type Refusal =
   // The song would leave this pair too close, as would any that's shorter than `shortest`.
   | too_short(Pair, shortest: Int)
 
+// What the reason tells the producer is so, for this song in this slot.
+pub spec fn is_true_reason(reason: Refusal, log: Log, at: Size, song: Song) -> Bool {
+  require at < log.slots.size
+
+  match reason {
+    :clash_elsewhere(pair) =>
+      are_too_close(log, pair.earlier, pair.later) and (pair.later < at or at < pair.earlier)
+    :artist_nearby(slot) => slot < log.slots.size
+      and slot != at
+      and log.song_in(slot).artist_key == song.artist_key
+      and rest_between(log, min(slot, at), max(slot, at)) < log.gap
+    // A song of the shortest length leaves the pair exactly the gap apart.
+    :too_short(pair, shortest) => pair.earlier < at < pair.later < log.slots.size
+      and log.song_in(pair.earlier).artist_key == log.song_in(pair.later).artist_key
+      and rest_between(log, pair.earlier, pair.later) + shortest - log.song_in(at).length == log.gap
+      and song.length < shortest
+  }
+}
+
 // What the rest of the log asks of the song in one slot.
 pub type Opening {
   clash: Pair?,
@@ -70,6 +89,9 @@ pub type Opening {
 pub fn Opening.new(log: Log, at: Size) -> Opening {
   require at < log.slots.size
   claim every song: Song { (result.refusal(song) is none) == keeps_gap(log, at, song) }
+  claim every song: Song {
+    if result.refusal(song) is some(reason) { is_true_reason(reason, log, at, song) }
+  }
 
   proof in_order(log, log.slots.size)
   pairs = repeats(log, at)

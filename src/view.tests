@@ -74,6 +74,31 @@ test "the screen says why nothing is offered" {
     .contains("Nina Simone is too close already, at 23:45:00 and 00:00:00")
 }
 
+test "the count has every match that's held back, and the reason is the best one's" {
+  Fs.files["log.txt"] = copy """
+    22:00:00 | 3:00 | Low | Words
+    22:03:00 | 3:00 | Can | Spoon
+    22:06:00 | 4:00 | Wire | Mannequin
+    22:10:00 | 4:00 | Eno | Baby's on Fire
+    22:14:00 | 3:00 | Björk | Jóga
+    22:17:00 | 3:00 | Can | Vitamin C
+    """.bytes
+  Fs.files["library.txt"] = copy """
+    4:00 | Wire | Mannequin
+    2:00 | Pixies | Gouge Away
+    3:00 | Slint | Washer
+    2:59 | Nico | These Days
+    4:00 | Can | Halleluwah
+    4:00 | Eno | Golden Hours
+    """.bytes
+
+  var desk = Desk()
+  expect desk.press("{down}{down}").contains("4 held back. Gouge Away: under 3:00 puts Can too")
+  expect desk.offered() == ["Washer"]
+  expect desk.press("g").contains("2 held back.")
+  expect desk.press("olden").contains("1 held back. Golden Hours: Eno also plays at 22:10:00")
+}
+
 test "the arrows choose a song while searching, and a slot again after Esc" {
   var desk = Desk()
   expect desk.press("").contains("choose a slot")
