@@ -29,7 +29,20 @@ pub type App {
     @log.songs.has(id) and keeps_gap(@log.value, @slot, @log.songs.at(id))
   }
 
+  // Nor is it ever incomplete: it's the whole library's answer for this slot and what's typed.
+  claim @library.is_loaded_in(@log.value)
+  claim @offers == Offers(@log.value, @slot, @library.matches(@typed))
+
+  // Only a reload changes the library.
+  claim every method except [reload_library] {
+    identical(@library, old @library) and identical(@log.songs, (old @log).songs)
+  }
+
 pub fn App.open(log_path: Path, library_path: Path, gap: Size) -> App {
+  claim if succeeds {
+    any files.read_library(_) returned songs { result.library.lists(result.log.value, songs) }
+  }
+
   (file, opened) = files.open_log(log_path, gap)
   var log = opened
   library = Library.load(edit log, files.read_library(library_path))
@@ -45,11 +58,16 @@ pub fn App.open(log_path: Path, library_path: Path, gap: Size) -> App {
 
 pub fn App.move_to(edit self, slot: Size) {
   require slot < @log.slots.size
+  claim @slot == slot and @typed == old @typed
 
   @show_offers(slot, @typed)
 }
 
-pub fn App.search_for(edit self, typed: Str) { @show_offers(@slot, typed) }
+pub fn App.search_for(edit self, typed: Str) {
+  claim @slot == old @slot and @typed == typed
+
+  @show_offers(@slot, typed)
+}
 
 fn App.show_offers(edit self, slot: Size, typed: Str) {
   require slot < @log.slots.size
@@ -70,6 +88,15 @@ pub fn App.choose(edit self, choice: Size) {
 
 // Picks up edits to the library file, such as the removal of a track that won't play.
 pub fn App.reload_library(edit self) {
+  claim @slot == old @slot and @typed == old @typed
+
+  // The library is all that was read, or else stays as it was.
+  claim files.read_library called
+  claim every files.read_library(_) returned songs { @library.lists(@log.value, songs) }
+  claim if files.read_library failed _ {
+    identical(@library, old @library) and identical(@log, old @log)
+  }
+
   songs = files.read_library(@library_path) catch e {
     @notice = :failed("Not reloaded: {e.message}")
     return

@@ -16,10 +16,15 @@ pub spec fn Library.is_loaded_in(self, log: Log) -> Bool {
   }
 }
 
+// The library has just these songs, in this order.
+pub spec fn Library.lists(self, log: Log, songs: [Song]) -> Bool {
+  @ids.size == songs.size
+    and every at, id in @ids { log.songs.has(id) and log.songs.at(id) == songs[at] }
+}
+
 // Makes these the songs that can be swapped into the log.
 pub fn Library.load(edit log: Log, songs: [Song]) -> Library {
-  claim result.is_loaded_in(log) and result.ids.size == songs.size
-  claim every at, id in result.ids { log.songs.at(id) == songs[at] }
+  claim result.is_loaded_in(log) and result.lists(log, songs)
 
   Library { ids: log.load_library(songs), names: songs.map(song => search_name(song)) }
 }

@@ -164,6 +164,20 @@ test "Ctrl-R picks up edits to the library, and the log keeps its songs and its 
   expect screen.contains("23:49:00 4:12 Nick Drake Pink Moon") and screen.contains("drift +0:12")
 }
 
+test "after a move, a reload or a swap, the list is for the slot and what's typed" {
+  var desk = Desk()
+  _ = desk.press("moon")
+  expect desk.offered().sorted() == ["Harvest Moon", "Marquee Moon", "Pink Moon"]
+  _ = desk.press("\t{down}")
+  expect desk.offered().sorted() == ["Marquee Moon", "Pink Moon"]
+  _ = desk.press("pink{ctrl_r}")
+  expect desk.offered() == ["Pink Moon"]
+  _ = desk.press("\ry")
+  expect desk.offered() == ["Marquee Moon"] and desk.app.typed.is_empty()
+  _ = desk.press("harvest\t{down}")
+  expect desk.offered() == ["Harvest Moon"] and desk.app.slot == 2
+}
+
 test "a library with a mistake in it isn't taken" {
   var desk = Desk()
   Fs.files["library.txt"] = copy "3 minutes | The Police | Roxanne".bytes
