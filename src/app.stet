@@ -4,6 +4,7 @@ import ./files { LogFile }
 import ./log { Log }
 import ./search { Library, Offers }
 import ./separation { is_separated, keeps_gap }
+import ./song { Song }
 
 pub type Notice = done(Text) | failed(Text)
 
@@ -36,6 +37,19 @@ pub type App {
   // Only a reload changes the library.
   claim every method except [reload_library] {
     identical(@library, old @library) and identical(@log.songs, (old @log).songs)
+  }
+
+  // Only a confirmed swap changes a slot's song or its time.
+  claim every method except [confirm_swap] {
+    @log.slots == (old @log).slots
+      and every at in 0..@log.slots.size { @log.song_in(at) == (old @log).song_in(at) }
+  }
+
+  // While the dialog is open, it goes on asking about the same song and slot.
+  claim every method {
+    if old @is_confirming and @is_confirming {
+      @slot == old @slot and @chosen_song() == (old self).chosen_song()
+    }
   }
 
 pub fn App.open(log_path: Path, library_path: Path, gap: Size) -> App {
@@ -82,8 +96,17 @@ fn App.show_offers(edit self, slot: Size, typed: Str) {
 
 pub fn App.choose(edit self, choice: Size) {
   require choice < @offers.songs.size
+  claim @choice == choice and @slot == old @slot and @typed == old @typed
 
   @choice = choice
+  @is_confirming = false
+}
+
+// Returns the song that's selected in the list.
+pub fn App.chosen_song(self) -> read Song {
+  require @choice < @offers.songs.size
+
+  @log.songs.at(@offers.songs[@choice])
 }
 
 // Picks up edits to the library file, such as the removal of a track that won't play.
@@ -112,15 +135,42 @@ pub fn App.reload_library(edit self) {
   @notice = :done("The library has {songs.size.with_noun("song", "songs")}")
 }
 
-pub fn App.ask_to_swap(edit self) { @is_confirming = not @offers.songs.is_empty() }
+pub fn App.ask_to_swap(edit self) {
+  claim @is_confirming == not @offers.songs.is_empty()
+  claim @slot == old @slot and @offers == old @offers and @choice == old @choice
+
+  @is_confirming = not @offers.songs.is_empty()
+}
 
 pub fn App.cancel_swap(edit self) { @is_confirming = false }
+
+// `after` is the app's log with the chosen song in the chosen slot, and the same start.
+spec fn is_swap_of(after: Log, app: App) -> Bool {
+  app.is_confirming
+    and after.slots.size == app.log.slots.size
+    and after.slots[0].start == app.log.slots[0].start
+    and every at in 0..after.slots.size {
+      after.song_in(at) == if at == app.slot { app.chosen_song() } else { app.log.song_in(at) }
+    }
+}
 
 // The screen takes the new log only once the file has it.
 pub fn App.confirm_swap(edit self) {
   require @is_confirming
   claim identical(@log, old @log) or (LogFile.saved_with returned _)
   claim before LogFile.saved_with(_, saved) { is_separated(saved) }
+
+  // There's one save, which has the chosen song in the chosen slot and changes no other song.
+  claim LogFile.saved_with.calls.size == 1
+  claim before LogFile.saved_with(_, saved) { is_swap_of(saved, old self) }
+
+  // The screen says that it's saved just if it is, and then shows the log that was saved.
+  claim (@notice is some(:done(_))) == (LogFile.saved_with returned _)
+  claim every LogFile.saved_with(_, saved) returned file {
+    identical(@log.value, saved) and identical(@file.value, file)
+  }
+
+  claim @slot == old @slot and not @is_confirming
 
   @is_confirming = false
   var swapped = copy @log.value

@@ -39,10 +39,17 @@ pub fn show(edit app: App) {
 
 // Enter doesn't confirm, so that holding it down can't swap a song.
 pub fn confirm_dialog(edit app: App) {
+  require app.is_confirming
+
+  // The song that's swapped in is the one that the dialog names.
+  claim before App.confirm_swap(confirmed) {
+    any ui.text(line, _, _, _) returned _ { line == "In   {song_text(confirmed.chosen_song())}" }
+  }
+
   title = "Swap the song at {time_text(app.log.slots[app.slot].start)}?"
   ui.dialog("confirm", title, width: :fixed(64), () => {
     ui.text("Out  {song_text(app.log.song_in(app.slot))}")
-    ui.text("In   {song_text(app.log.songs.at(app.offers.songs[app.choice]))}")
+    ui.text("In   {song_text(app.chosen_song())}")
     if ui.is_pressed(:char('y'), help: "swap and save") or ui.is_pressed(:char('Y')) {
       app.confirm_swap()
       ui.focus(view.log_name)
