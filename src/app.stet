@@ -34,6 +34,9 @@ pub type App {
   claim @library.is_loaded_in(@log.value)
   claim @offers == Offers(@log.value, @slot, @library.matches(@typed))
 
+  // The gap stays the one that it was opened with.
+  claim every method { @log.gap == (old @log).gap }
+
   // Only a reload changes the library.
   claim every method except [reload_library] {
     identical(@library, old @library) and identical(@log.songs, (old @log).songs)
@@ -53,6 +56,7 @@ pub type App {
   }
 
 pub fn App.open(log_path: Path, library_path: Path, gap: Size) -> App {
+  claim if succeeds { result.log.gap == gap }
   claim if succeeds {
     any files.read_library(_) returned songs { result.library.lists(result.log.value, songs) }
   }

@@ -10,7 +10,7 @@ pub data Failure { message: Text }
 pub type LogFile { path: Path, text: Text }
 
 pub fn open_log(path: Path, gap: Size) -> (LogFile, Log) {
-  claim if succeeds { result.1.slots.size > 0 }
+  claim if succeeds { result.1.slots.size > 0 and result.1.gap == gap }
 
   text = read_file(path)
   log = format.parse_log(text, gap) catch e { fail invalid(path, e) }

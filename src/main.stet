@@ -26,6 +26,9 @@ const time_to_stop = 5s
 
 // Takes over the terminal, runs the view until it ends, and then puts the terminal back.
 fn run_on_screen(edit app: App) -> ui.Ending {
+  // No key can put another log, with another gap, in this one's place.
+  claim never uses App.open
+
   (ending, received) = terminal.full_screen(time_to_stop, screen => with ScreenIo = screen.io() {
     ui.run(edit app, (edit draft, edit provider) => with ui.View = edit provider {
       view.show(edit draft)
@@ -38,6 +41,13 @@ fn run_on_screen(edit app: App) -> ui.Ending {
 }
 
 pub fn main() -> u8 {
+  // The screen starts with the gap that was given, rounded up to a whole second.
+  claim before run_on_screen(app) {
+    any cli.read<Options>(_, _, _, _, _) returned given {
+      (app.log.gap - 1) * 1_000_000 < given.gap.micros() <= app.log.gap * 1_000_000
+    }
+  }
+
   options = cli.read<Options>("songswap") catch e { return cli.report(e) }
 
   // Airtimes are whole seconds, so a fraction of one needs the next.

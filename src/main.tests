@@ -2,6 +2,7 @@
 import sockets { FakeSignals }
 import system { FakeDisk, FakeEnv, FakeLog, FakeStdin, FakeStdout }
 import unix { FakeTerminal }
+import extra/tui
 import ./fixtures { ctrl_q }
 
 with Env = FakeEnv { vars: Map(), arguments: ["log.txt", "library.txt", "--gap", "10m"] },
@@ -45,6 +46,23 @@ test "a mistake in the log is reported with its line" {
   expect Log.lines == [
     "songswap: log.txt: line 2: this slot should start at 06:03:00, when the one before it ends",
   ]
+}
+
+test "the gap that's given is the one in force, and a part of a second counts as a whole one" {
+  run_as_written()
+
+  // Nina Simone's two plays are 11 minutes apart.
+  (gap, shown, is_marked) =
+    each(("0s", "0:00", false), ("11m", "11:00", false), ("660001ms", "11:01", true))
+  Env.arguments[3] = gap
+  Stdin.after(1s, ctrl_q)
+  expect main() == 0
+
+  var pane = tui.Pane.new(80, 24, 0)
+  _ = pane.push(Stdout.out.cut_bytes("\x1b[?1049l").0)  // as far as leaving the full screen
+  screen = pane.frame(0).text()
+  expect screen.contains("with artists {shown} apart")
+  expect screen.contains("! Nina Simone") == is_marked
 }
 
 test "the gap has to be given, and can't be negative" {
