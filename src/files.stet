@@ -21,6 +21,9 @@ pub fn open_log(path: Path, gap: Size) -> (LogFile, Log) {
 // someone else has made.
 pub fn LogFile.saved_with(self, log: Log) -> LogFile {
   claim if succeeds { io.update returned _ }
+  claim if succeeds { result.text == format.rewrite_log(@text, log) }
+  claim before io.update(path, _, _, _) { identical(path, @path) }
+  claim never uses files except [io.update]
 
   text = format.rewrite_log(@text, log)
   io.update(@path, contents => {

@@ -8,6 +8,8 @@ import system
 import terminal
 import extra/term_ui as ui
 import ./app { App }
+import ./files { LogFile }
+import ./separation { is_separated }
 import ./view
 
 // Swaps songs from LIBRARY into the music log LOG.
@@ -23,6 +25,11 @@ type Gap = Duration where it >= 0s, "can't be negative"
 
 // How long the program has to finish after a signal such as SIGTERM.
 const time_to_stop = 5s
+
+// Only a confirmed swap writes a file, and the log that it saves keeps the gap.
+claim never uses files except [files.read, LogFile.saved_with]
+claim never uses LogFile.saved_with except [App.confirm_swap]
+claim before LogFile.saved_with(_, saved) { is_separated(saved) }
 
 // Takes over the terminal, runs the view until it ends, and then puts the terminal back.
 fn run_on_screen(edit app: App) -> ui.Ending {

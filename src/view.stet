@@ -23,6 +23,8 @@ const slot_columns = [
 
 // This runs again after every key, so change the state only inside a handler.
 pub fn show(edit app: App) {
+  claim app.log.gap == (old app).log.gap
+
   log_panel(edit app)
   picker.show(edit app)
   if ui.is_pressed(:char('r'), mods: :ctrl, help: "reload the library") { app.reload_library() }

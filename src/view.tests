@@ -158,6 +158,28 @@ test "someone else's change to the log isn't written over" {
   expect Fs.files["log.txt"] == edited
 }
 
+test "a log that has been removed isn't written again" {
+  var desk = Desk()
+  _ = Fs.files.swap_remove("log.txt")
+  expect desk.press("{down}pink\ry").contains("Not saved: the log file has changed")
+  expect not Fs.files.has("log.txt")
+}
+
+// With one sync left, the new log takes the old one's place, and then its folder can't be synced.
+test "a save whose sync failed can be tried again, and then outlasts a power cut" {
+  var desk = Desk()
+  syncs = each(0, 1)
+  Fs.syncs_before_failure = syncs
+  screen = desk.press("{down}pink\ry")
+  expect screen.contains("Not saved: log.txt") and screen.contains("23:49:00 4:00 Can Vitamin C")
+  expect Fs.files["log.txt"] == if syncs == 0 { fixtures.log_text } else { fixtures.swapped_text }
+
+  Fs.syncs_before_failure = none
+  expect desk.press("pink\ry").contains("Saved: Pink Moon")
+  Disk.restart(each(0..10))
+  expect Fs.files["log.txt"] == fixtures.swapped_text
+}
+
 test "a power cut leaves the old log or the new, and the new once it's called saved" {
   var desk = Desk()
   Disk.power_loss_after = each(0..12)
