@@ -22,6 +22,10 @@ pub type Log {
     @slots[at].start == @slots[at - 1].start + @songs.at(@slots[at - 1].song).length
   }
 
+  // So did the plan.
+  claim every slot in @slots { slot.planned_start < slot.planned_end }
+  claim every at in 1..@slots.size { @slots[at].planned_start == @slots[at - 1].planned_end }
+
 // Returns a log that plays these songs one after another.
 pub fn Log.new(gap: Size, first_start: TimeOfDay, plays: [Song]) -> Log {
   claim result.gap == gap and result.slots.size == plays.size
@@ -130,8 +134,29 @@ fn Log.last_of_hour(self, at: Size) -> Size {
 // Returns the hour that this slot belongs to.
 pub fn Log.hour_of(self, at: Size) -> Hour {
   require at < @slots.size
+  claim result.top % 3600 == 0 and result.top <= @slots[at].planned_start < result.top + 3600
 
+  // The hour ends with the last slot in the whole log that was planned to start in it.
+  claim any last in at..@slots.size {
+    (every other, slot in @slots { (slot.planned_start < result.top + 3600) == (other <= last) })
+      and result.end == @slots[last].start + @song_in(last).length
+      and result.drift == result.end - @slots[last].planned_end
+  }
+
+  proof plan_in_order(self, @slots.size)
   last = @last_of_hour(at)
   end = @end_of(last)
   Hour { top: @slots[at].top_of_hour(), end, drift: end - @slots[last].planned_end }
+}
+
+// Among the first `count` slots, each was planned to start after all those before it.
+proof fn plan_in_order(log: Log, count: Int) {
+  require 0 <= count <= log.slots.size
+  claim every later in 0..count {
+    every earlier in 0..later {
+      log.slots[earlier].planned_start < log.slots[later].planned_start
+    }
+  }
+
+  if count > 0 { plan_in_order(log, count - 1) }
 }
