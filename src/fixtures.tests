@@ -1,6 +1,7 @@
 // A small station, and the keys that the tests press.
 import system { FakeDisk }
 
+pub const up = "\x1b[A"
 pub const down = "\x1b[B"
 pub const escape = "\x1b"
 pub const ctrl_r = "\x12"

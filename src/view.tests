@@ -1,6 +1,6 @@
 // A Session runs the view with no terminal.
 import ./files
-import ./fixtures { ctrl_r, down, escape }
+import ./fixtures { ctrl_r, down, escape, up }
 
 with Fs, Disk, FileInfo, FileControl = fixtures.disk()
 
@@ -131,7 +131,7 @@ test "the song that the dialog shows is the one that's saved, whatever is presse
   expect screen.contains("Out 4:00 Vitamin C, by Can")
   expect screen.contains("In 4:00 Marquee Moon, by Television")
 
-  _ = desk.press(each("", "\x1b[A", down, "\x1b[5~", "\t", "p", "\x7f", "\r", ctrl_r) + "y")
+  _ = desk.press(each("", up, down, "\x1b[5~", "\t", "p", "\x7f", "\r", ctrl_r) + "y")
   expect Fs.files["log.txt"]
     == fixtures.log_text.replace("Can | Vitamin C", "Television | Marquee Moon")
 }
@@ -220,7 +220,7 @@ test "a library with a mistake in it isn't taken" {
 }
 
 table Step | keys: Str {
-  earlier  | "\x1b[A"
+  earlier  | up
   later    | down
   tab      | "\t"
   letter   | "m"
