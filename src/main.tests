@@ -48,6 +48,13 @@ test "a mistake in the log is reported with its line" {
   ]
 }
 
+test "a file that's missing is named, and isn't taken as empty" {
+  run_as_written()
+  name = each("log.txt", "library.txt")
+  _ = Fs.files.swap_remove(name)
+  expect main() == 1 and Log.lines == ["songswap: {name}: no such file or folder"]
+}
+
 test "the gap that's given is the one in force, and a part of a second counts as a whole one" {
   run_as_written()
 

@@ -56,6 +56,13 @@ test "typing lists the songs that fit, with their change in length" {
   expect screen.contains("1 held back. Harvest Moon: under 3:00 puts Nina Simone too close")
 }
 
+test "a title that's pasted into the log is searched for, and its line ending isn't Enter" {
+  var desk = Desk()
+  _ = desk.press("{down}\x1b[200~Pink  Moon\r\n\x1b[201~")
+  expect desk.app.typed == "Pink Moon" and desk.offered() == ["Pink Moon"]
+  expect not desk.app.is_confirming
+}
+
 test "the typed letters are lit" {
   var desk = Desk()
   _ = desk.press("{down}drake moo")
