@@ -63,6 +63,9 @@ pub fn confirm_dialog(edit app: App) {
 fn song_text(song: Song) -> Text { "{length_text(song.length)}  {song.title}, by {song.artist}" }
 
 fn song_list(edit app: App) {
+  // There's a row for every offer.
+  claim before ui.table_list(_, _, rows, _, _, _, _, _) { rows == (old app).offers.songs.size }
+
   choice = ui.table_list(
     "songs",
     song_columns,

@@ -143,6 +143,15 @@ test "the song that the dialog shows is the one that's saved, whatever is presse
     == fixtures.log_text.replace("Can | Vitamin C", "Television | Marquee Moon")
 }
 
+test "the last song of a long list can be reached and swapped in" {
+  set_time_limit(120s)
+  songs = List.filled_by(1000, number => "4:00 | Low | Song {number}")
+  Fs.files["library.txt"] = copy songs.join("\n").bytes
+  var desk = Desk(size: (80, 100))
+  page_down = "\x1b[6~"
+  expect desk.press("\t{page_down.repeat(30)}\ry").contains("Saved: Song 999 replaces Sinnerman")
+}
+
 test "nothing is swapped without a y, or if nothing is offered" {
   var desk = Desk()
   _ = desk.press(down + each("pink\r\r\r\rny", "harvest\ry", "pink\r{escape}"))
