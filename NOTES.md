@@ -14,7 +14,7 @@
 8. A song that can go in the slot is found by typing its title or its artist with the keyboard's own marks.
 
 ## Other rules
-- The gap runs from the end of one play to the start of the next.
+- The gap runs from the end of one play to the start of the next. A fraction of a second in `--gap` counts as a whole one.
 - "Every pair" means the whole log, including a pair that was too close when it was opened, even one that comes before the slot. The screen names the pair. If no single swap can mend the log, nothing is offered until the file is mended by hand.
 - A slot belongs to the clock hour that it started in when the log was opened, and the hour ends when its last slot does. Drift is measured from where that end was when the log was opened.
 - A log with a hole or an overlap between slots is refused, with the line and the expected time. A swap couldn't both close it and leave the earlier times alone. A log with no slots is refused too.
@@ -26,5 +26,6 @@
 - A slot's song needn't be in the library, and keeps the log's length even if the library gives another. The library file is never written.
 - Each swap is saved at once, and there's no undo. Comments, line endings and untouched lines stay as they were.
 - If the save fails, the swap isn't made on the screen. If the log file has changed since it was opened, swaps are refused until it's opened again.
+- A save that fails at its very last step may have left the swap in the file. The same swap can be tried again, and any other is refused as if the file had changed.
 - A library that can't be read at Ctrl-R is reported, and the one before it stays in use.
 - The exit code is 0 after Ctrl-Q, 130 after Ctrl-C, 1 for a bad file or no terminal, and 2 for a bad command line.

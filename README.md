@@ -39,11 +39,21 @@ Ignoring case and accents also takes in a few variant characters, such as "æ" f
 These hold for every log, library and gap:
 - Each slot has a song, and starts exactly when the one before it ends.
 - A swap changes no other slot's song. Its slot and the earlier ones keep their times, and a song of equal length changes no airtime.
+- The screen opens with the `--gap` that was given, rounded up to a whole second, and no key changes it.
 - Every song in the list would leave all plays by one artist at least the gap apart, through the whole log. A log is saved only if that's so.
-- Of the songs that the search finds, all that would keep the gap are offered, apart from the slot's own.
-- A swap changes the drift of its slot's hour by exactly the change in length.
-- Reloading the library changes no slot's song or airtime.
-- A swap takes effect on the screen only after its save has succeeded.
+- The search is given the whole library as it was last read, with no limit on its matches. The list has just those that would keep the gap, apart from the slot's own, in the search's order. That stays so for the chosen slot and what's typed after every move, reload and swap.
+- The held-back count is exactly the number of matches that would break the gap, apart from the slot's own. The reason is about the best of them, and the slots and the length that it refers to are right.
+- A play has a `!` just if it's too close to another by its artist.
+- A confirmed swap tries one save, which has the dialog's song in the chosen slot. The screen takes that log, and says that it's saved, just if the save succeeded.
+- Nothing else writes a file, or changes a slot's song or airtime, not even reloading the library.
+- A slot's hour is the one that it started in when the log was opened. The hour ends when its last slot does, and the drift is how far that end has moved. A swap changes it by exactly the change in length.
 
-## What's only tested
-Reading the files and writing the log back, including after a full disk, a power cut or another person's edit. Which spellings count as one artist or one song, and which slots belong to an hour. Finding, ranking and lighting the matches, and all that's drawn, including the `!` marks and the reason that a song is held back. A script runs the built program on 12,000 slots and 100,000 songs.
+## Where the proofs stop
+All of this is only tested:
+- **The files.** The proofs begin with the songs that were read, and end with the log that's handed over to be saved. Reading the text and writing it back are tested, including after a full disk, a failed sync, a power cut or another person's edit.
+- **Names.** The proofs take as given which spellings count as one artist or one song.
+- **Matching.** Which names match what's typed, how they rank and which letters are lit comes from the `extra/fuzzy` library. Its matches are compared with a plain search of 600 songs.
+- **The screen.** The proofs don't cover which key does what, how times, lengths and reasons are worded, or the terminal library that draws them and carries the state from key to key. Random sessions of moves, searches, reloads and swaps compare the screen and the saved file with a plain model.
+- **Size.** A script runs the built program on 12,000 slots and 100,000 songs.
+
+The program isn't proved never to panic. Positions in lists and arithmetic are checked as it runs, and a panic undoes that key on the screen.
