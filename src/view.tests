@@ -191,6 +191,10 @@ test "a save whose sync failed can be tried again, and then outlasts a power cut
   expect Fs.files["log.txt"] == if syncs == 0 { fixtures.log_text } else { fixtures.swapped_text }
 
   Fs.syncs_before_failure = none
+  if syncs == 1 {
+    expect desk.press("marquee\ry").contains("Not saved: the log file has changed")
+  }
+
   expect desk.press("pink\ry").contains("Saved: Pink Moon")
   Disk.restart(each(0..10))
   expect Fs.files["log.txt"] == fixtures.swapped_text
