@@ -301,6 +301,21 @@ test "an artist isn't offered straight after himself, though the library spaces 
   expect Fs.files["log.txt"] == blues_log
 }
 
+// Each pair looks the same on the screen. A library that's made from a Mac's file names has its
+// letters in pieces, and a name that's copied from a web page may bring an invisible character.
+test "an artist isn't offered next to a play whose name only looks the same" {
+  (playing, listed) = each(
+    ("スピッツ", "スヒ\u{309a}ッツ"),
+    ("아이유", "\u{110b}\u{1161}\u{110b}\u{1175}\u{110b}\u{1172}"),
+    ("Can", "Can\u{200b}"),
+    ("Can", "\u{feff}Can"),
+  )
+  Fs.files["log.txt"] = copy blues_log.replace("B.B. King", playing).bytes
+  Fs.files["library.txt"] = copy "3:00 | {listed} | Encore".bytes
+  var desk = Desk()
+  expect desk.press(down).contains("1 held back") and desk.offered().is_empty()
+}
+
 test "an artist who is spelled in two ways is offered at exactly the gap, and no nearer" {
   var at_gap = blues_desk(gap: 240), too_near = blues_desk(gap: 241)
   _ = at_gap.press("{down}{down}angel")
