@@ -79,3 +79,15 @@ test "a name in capitals is the same artist, in every alphabet" {
     }
   }
 }
+
+test "names that are drawn alike are the same artist, whichever characters they're stored as" {
+  set_time_limit(120s)
+
+  // No character above U+E0FFF is invisible or has pieces.
+  for code in 0..0xe1000 {
+    char = Char.of(u32(code)) else continue
+    pieces = unicode.nfd("{char}")
+    if pieces != "{char}" { expect name_key(pieces) == name_key("{char}") }
+    if unicode.is_default_ignorable(char) { expect name_key("C{char}an") == name_key("Can") }
+  }
+}

@@ -21,12 +21,20 @@ pub fn with_any_marks(name: Str, edit rng: Rng) -> Text {
 
 const spaces: List<Text> = ["", "", "", " ", "  ", "\t", "\u{a0}", "\u{2009}", "\u{3000}"]
 
-// Changes the marks, the case and the accents, and adds and drops spaces anywhere.
+const invisibles = "\u{ad}\u{200b}\u{200d}\u{200e}\u{2060}\u{fe0f}\u{feff}"
+
+// Changes the marks, the case and the accents, takes letters apart, and adds and drops spaces and
+// invisible characters anywhere.
 pub fn respelled(name: Str, edit rng: Rng) -> Text {
   var result = ""
   for char in with_any_marks(name, edit rng).replace(" ", "").chars {
-    result.push_char(if rng.chance(0.5) { unicode.upper_char(char) } else { char })
+    letter = "{if rng.chance(0.5) { unicode.upper_char(char) } else { char }}"
+    result.add(if rng.chance(0.5) { unicode.nfd(letter) } else { letter })
     if char is 'a' | 'e' | 'o' and rng.chance(0.5) { result.push_char('\u{301}') }
+    if rng.chance(0.2) {
+      result.push_char(invisibles.char_list()[rng.below(invisibles.char_count())])
+    }
+
     result.add(spaces[rng.below(spaces.size)])
   }
 
@@ -36,5 +44,5 @@ pub fn respelled(name: Str, edit rng: Rng) -> Text {
 // These are all different artists, though some are only a mark or a word apart.
 pub const names: List<Text> = [
   "B.B. King", "BB King", "The Go-Go's", "The Go'Go-s", "The GoGos", "\"Weird Al\"", "'Weird Al'",
-  "The Cure", "Cure", "A", "A feat. B",
+  "The Cure", "Cure", "A", "A feat. B", "スピッツ", "スビッツ", "아이유", "아이오", "≠ME", "=ME",
 ]
