@@ -31,7 +31,7 @@ The library has a line for each song.
 ## Names
 A typeset mark counts as the keyboard's own: ‘ and ’ as `'`, “ and ” as `"`, and the hyphens and dashes U+2010 to U+2015 as `-`. That goes both ways, in the search and in comparing names, so `don't stop` finds "Don’t Stop Believin’".
 
-Two artists are the same if their names differ only in case, accents, those marks or spaces, even a space that one has and the other lacks. So "B. B. King" is "B.B. King", and "ZZTop" is "ZZ Top". That decides the gap and the `!` marks. The artist and the title are compared in the same way to tell whether a library song is the slot's own.
+Two artists are the same if their names differ only in case, accents, those marks or spaces, even a space that one has and the other lacks. So "B. B. King" is "B.B. King", and "ZZTop" is "ZZ Top". What can't be seen doesn't count either: an invisible character such as a zero-width space, or whether a letter is stored whole or in pieces. That decides the gap and the `!` marks. The artist and the title are compared in the same way to tell whether a library song is the slot's own.
 
 Ignoring case and accents also takes in a few variant characters, such as "æ" for "ae" and ′ for `'` (see NOTES.md). Nothing more is guessed. "BB King" and "B.B. King" are different artists, as are "The Cure" and "Cure", and "A" and "A feat. B". Names are shown and saved exactly as their file spells them.
 

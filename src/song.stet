@@ -18,8 +18,10 @@ pub fn Song.new(length: Length, artist: Str, title: Str) -> Song {
 // The log and the library are often typed by different people. A listener can't hear case, accents,
 // typeset marks or spaces, so those mustn't get an artist past the gap.
 fn name_key(name: Str) -> Text {
-  // `fold` misses the capitals of some alphabets.
-  folded = unicode.fold_simple(text_search.fold(with_keyboard_marks(name)))
+  visible = unicode.split_where(name, char => unicode.is_default_ignorable(char)).join("")
+
+  // `fold` needs whole letters, and misses the capitals of some alphabets.
+  folded = unicode.fold_simple(text_search.fold(unicode.nfc(with_keyboard_marks(visible))))
   unicode.words(folded).join("")
 }
 
