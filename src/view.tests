@@ -378,3 +378,23 @@ test "an artist is found by the keyboard's marks, and saved with the library's" 
     22:05:50 | 3:00 | Low | Words
     """
 }
+
+test "a song is found by the keyboard's own letters and marks, and by a pasted space" {
+  (typed, title) = each(
+    ("kamakawiwo'ole", "Over the Rainbow"),
+    ("12\" mix", "Blue Monday (12\u{2033} Mix)"),
+    ("strasse", "Die Straße"),
+    ("yoasobi", "Idol"),
+    ("over\u{a0}the", "Over the Rainbow"),
+  )
+  Fs.files["library.txt"] = copy """
+    4:00 | Israel Kamakawiwo\u{2bb}ole | Over the Rainbow
+    4:00 | New Order | Blue Monday (12\u{2033} Mix)
+    4:00 | Nena | Die Straße
+    4:00 | \u{ff39}\u{ff2f}\u{ff21}\u{ff33}\u{ff2f}\u{ff22}\u{ff29} | Idol
+    """.bytes
+
+  var desk = Desk()
+  _ = desk.press(typed)
+  expect desk.offered() == [title]
+}
