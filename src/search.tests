@@ -146,3 +146,31 @@ test "just what's typed is lit, in the file's own spelling, whatever the marks" 
     expect marked(after.title) == "{written} [Q][u][i][z] {written}"
   }
 }
+
+// The search and the gap mustn't disagree about what's one name.
+test "a name finds each spelling that counts as the same artist, and lights it" {
+  set_time_limit(120s)
+
+  // No character above U+2FFFF has a plainer spelling, apart from invisible ones.
+  for code in 0x20..0x30000 {
+    char = Char.of(u32(code)) else continue
+    variant = Song(200, "q{char}z", "x")
+    if variant.artist_key == variant.artist { continue }
+
+    plain = Song(200, variant.artist_key, "x")
+    for (song, typed) in [(variant, plain.artist), (plain, variant.artist)] {
+      expect offered_among([song], typed) == [0]
+      lit = light(song, "{typed} x")
+      expect lit.artist.last()?.is_lit == true and marked(lit.title) == "[x]"
+    }
+  }
+}
+
+test "a song is found however its name and the search are written" (seed: u64) {
+  var rng = random.new(seed)
+  songs = names.map(name => Song(200, respelled(name, edit rng), "Quiz"))
+  for at, name in names {
+    expect offered_among(songs, respelled(name, edit rng)).has(at)
+    expect marked(light(songs[at], "quiz").title) == "[Q][u][i][z]"
+  }
+}
