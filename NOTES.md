@@ -1,7 +1,7 @@
 # Notes
 
 ## Open questions
-- **Should look-alike characters make one artist?** README.md's rule names only case, accents, certain marks and spaces. Ignoring case and accents also makes "æ" equal "ae", "ß" equal "ss" and a full-width character equal the plain one, and takes ʻ ʼ ′ as `'`, „ ″ as `"` and − as `-`. That's kept in comparing names, since telling them apart could let an artist past the gap.
+- **Should look-alike characters make one artist?** README.md's rule names only case, accents, certain marks and spaces. Ignoring case and accents also makes "æ" equal "ae", "ß" equal "ss" and a full-width character equal the plain one, and takes ʻ ʼ ′ as `'`, „ ″ as `"` and − as `-`. That's kept, in comparing names and in the search, since telling them apart could let an artist past the gap or hide a song.
 
 ## Rules that must always hold
 1. Each slot starts exactly when the one before it ends.
@@ -19,7 +19,7 @@
 - A slot belongs to the clock hour that it started in when the log was opened, and the hour ends when its last slot does. Drift is measured from where that end was when the log was opened.
 - A log with a hole or an overlap between slots is refused, with the line and the expected time. A swap couldn't both close it and leave the earlier times alone. A log with no slots is refused too.
 - A length is from one second to under a day, written M:SS or H:MM:SS. A title may contain `|`, and an artist may not.
-- In comparing names, a space is any Unicode white space, such as a tab or a no-break space.
+- In comparing names and in the search, a space is any Unicode white space, such as a tab or a no-break space.
 - The search ignores case and accents. Spaces separate its words, which may come in any order. A mark that matches is lit like any letter. With nothing typed, the list is in the library's order.
 - A slot's own song isn't offered for it, unless the length differs. A song that's elsewhere in the log is offered if it keeps the gap.
 - Below the list is a count of the matches that were held back, and the reason for the best of them. In the log, a red `!` marks plays that are already too close.

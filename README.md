@@ -33,7 +33,7 @@ A typeset mark counts as the keyboard's own: ‘ and ’ as `'`, “ and ” as 
 
 Two artists are the same if their names differ only in case, accents, those marks or spaces, even a space that one has and the other lacks. So "B. B. King" is "B.B. King", and "ZZTop" is "ZZ Top". What can't be seen doesn't count either: an invisible character such as a zero-width space, or whether a letter is stored whole or in pieces. That decides the gap and the `!` marks. The artist and the title are compared in the same way to tell whether a library song is the slot's own.
 
-Ignoring case and accents also takes in a few variant characters, such as "æ" for "ae" and ′ for `'` (see NOTES.md). Nothing more is guessed. "BB King" and "B.B. King" are different artists, as are "The Cure" and "Cure", and "A" and "A feat. B". Names are shown and saved exactly as their file spells them.
+Ignoring case and accents also takes in a few variant characters, such as "æ" for "ae" and ′ for `'` (see NOTES.md). The search finds a name by any spelling that counts as the same. Nothing more is guessed. "BB King" and "B.B. King" are different artists, as are "The Cure" and "Cure", and "A" and "A feat. B". Names are shown and saved exactly as their file spells them.
 
 ## What's proved
 These hold for every log, library and gap:

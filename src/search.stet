@@ -4,7 +4,7 @@ import unicode
 import extra/fuzzy
 import ./log { Log }
 import ./separation { Opening, Refusal, is_true_reason, keeps_gap }
-import ./song { Song, with_keyboard_marks }
+import ./song { Song, plain_spelling }
 
 pub type Library { pub readonly ids: List<Id<Song>>, names: List<Text> }
   claim @ids.size == @names.size
@@ -29,10 +29,10 @@ pub fn Library.load(edit log: Log, songs: [Song]) -> Library {
   Library { ids: log.load_library(songs), names: songs.map(song => search_name(song)) }
 }
 
-fn search_name(song: Song) -> Text { with_keyboard_marks("{song.artist} {song.title}") }
+fn search_name(song: Song) -> Text { plain_spelling("{song.artist} {song.title}") }
 
-// A capital would make the match depend on case, and "Abba" would then miss ABBA.
-fn query(typed: Str) -> fuzzy.Query { fuzzy.query(unicode.lower(with_keyboard_marks(typed))) }
+// The matcher splits words only at ASCII's spaces.
+fn query(typed: Str) -> fuzzy.Query { fuzzy.query(unicode.words(plain_spelling(typed)).join(" ")) }
 
 // Returns every song that matches, with the best first.
 pub fn Library.matches(self, typed: Str) -> List<Id<Song>> {
@@ -131,5 +131,5 @@ fn letters(text: Str, first: Int, offsets: [Size]) -> List<Letter> {
   result
 }
 
-// A typeset mark takes three bytes in the file, and one in the name that's searched.
-fn searched_size(text: Str) -> Size { with_keyboard_marks(text).size }
+// A letter or a mark may have one size in the file, and another in the name that's searched.
+fn searched_size(text: Str) -> Size { plain_spelling(text).size }

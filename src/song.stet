@@ -17,16 +17,19 @@ pub fn Song.new(length: Length, artist: Str, title: Str) -> Song {
 
 // The log and the library are often typed by different people. A listener can't hear case, accents,
 // typeset marks or spaces, so those mustn't get an artist past the gap.
-fn name_key(name: Str) -> Text {
-  visible = unicode.split_where(name, char => unicode.is_default_ignorable(char)).join("")
+fn name_key(name: Str) -> Text { unicode.words(plain_spelling(name)).join("") }
+
+// Returns the text without case, accents, typeset marks or invisible characters. Names are both
+// compared and searched in this form.
+pub fn plain_spelling(text: Str) -> Text {
+  visible = unicode.split_where(text, char => unicode.is_default_ignorable(char)).join("")
 
   // `fold` needs whole letters, and misses the capitals of some alphabets.
-  folded = unicode.fold_simple(text_search.fold(unicode.nfc(with_keyboard_marks(visible))))
-  unicode.words(folded).join("")
+  unicode.fold_simple(text_search.fold(unicode.nfc(with_keyboard_marks(visible))))
 }
 
 // Returns the text with the keyboard's own marks in place of typeset ones.
-pub fn with_keyboard_marks(text: Str) -> Text {
+fn with_keyboard_marks(text: Str) -> Text {
   var result = ""
   for char in text.chars {
     result.push_char(match char {
