@@ -200,6 +200,13 @@ test "a save whose sync failed can be tried again, and then outlasts a power cut
   expect Fs.files["log.txt"] == fixtures.swapped_text
 }
 
+test "a swap that's in the file isn't called not saved, though the last sync failed" {
+  var desk = Desk()
+  Fs.syncs_before_failure = 1
+  screen = desk.press("{down}pink\ry")
+  expect Fs.files["log.txt"] == fixtures.swapped_text and not screen.contains("Not saved")
+}
+
 test "a power cut leaves the old log or the new, and the new once it's called saved" {
   var desk = Desk()
   Disk.power_loss_after = each(0..12)
