@@ -207,6 +207,42 @@ test "a swap that's in the file isn't called not saved, though the last sync fai
   expect Fs.files["log.txt"] == fixtures.swapped_text and not screen.contains("Not saved")
 }
 
+test "whichever step of a save fails, what the screen says of the file is true" {
+  set_time_limit(120s)
+  var desk = Desk()
+
+  // An earlier try may have left the swap in the file.
+  if each(false, true) {
+    Fs.syncs_before_failure = 1
+    _ = desk.press("{down}pink\ry{up}")
+    Fs.syncs_before_failure = none
+  }
+
+  step = each(0..30)
+  fault = each("one call", "all calls", "syncs", "space")
+  match fault {
+    "one call" => Fs.failing_calls = [step]
+    "all calls" => Fs.failing_calls = List.filled_by(50, at => if at == 0 { step } else { 0 })
+    "syncs" => Fs.syncs_before_failure = step
+    else => Fs.free_bytes = 10 * step
+  }
+
+  screen = desk.press("{down}pink\ry")
+  text = Fs.files["log.txt"]
+  if screen.contains("Not saved") {
+    expect text == fixtures.log_text
+  } else if screen.contains("Saved:") {
+    expect text == fixtures.swapped_text
+  } else {
+    // There's doubt only if the swap is in the file, or the file can't be read.
+    expect screen.contains("The file may have the swap")
+    expect text == fixtures.swapped_text or (text == fixtures.log_text and fault == "all calls")
+  }
+
+  // The steps reach past the end of the save.
+  if step == 29 { expect screen.contains("Saved:") }
+}
+
 test "a power cut leaves the old log or the new, and the new once it's called saved" {
   var desk = Desk()
   Disk.power_loss_after = each(0..12)
