@@ -10,7 +10,7 @@
 4. No song is offered, or swapped in, that would leave two plays by one artist less than the minimum gap apart anywhere in the log, however the spaces and marks in the artist's name are written.
 5. No library song is held back that would keep the gap.
 6. The drift that's shown is how far the end of the slot's hour has really moved.
-7. A swap that the screen calls saved is in the log file, and saving loses nothing else that's in the file.
+7. A swap that the screen calls saved is in the log file, and one that it calls not saved isn't. Saving loses nothing else that's in the file.
 8. A song that can go in the slot is found by typing its title or its artist with the keyboard's own marks.
 
 ## Other rules
@@ -26,6 +26,6 @@
 - A slot's song needn't be in the library, and keeps the log's length even if the library gives another. The library file is never written.
 - Each swap is saved at once, and there's no undo. Comments, line endings and untouched lines stay as they were.
 - If the save fails, the swap isn't made on the screen. If the log file has changed since it was opened, swaps are refused until it's opened again.
-- A save that fails at its very last step may have left the swap in the file. The same swap can be tried again, and any other is refused as if the file had changed.
+- If a save fails with the swap already in the file, or the file can't be read to tell, the screen says that the file may have the swap. The same swap can be tried again. If the file has it, any other is refused as if the file had changed.
 - A library that can't be read at Ctrl-R is reported, and the one before it stays in use.
 - The exit code is 0 after Ctrl-Q, 130 after Ctrl-C, 1 for a bad file or no terminal, and 2 for a bad command line.

@@ -180,7 +180,12 @@ pub fn App.confirm_swap(edit self) {
   var swapped = copy @log.value
   swapped.swap(@slot, @offers.songs[@choice]) catch _ { panic("an offer keeps the gap") }
   file = @file.saved_with(swapped) catch e {
-    @notice = :failed("Not saved: {e.message}")
+    @notice = :failed(match e {
+      :not_saved(reason) => "Not saved: {reason}"
+      :unfinished(reason) =>
+        "The file may have the swap, but saving didn't finish: {reason}. Make the same swap again"
+    })
+
     return
   }
 

@@ -6,6 +6,9 @@ import ./song { Song }
 
 pub data Failure { message: Text }
 
+// Why a save failed, and whether the file may have the new log all the same.
+pub type SaveFailure = not_saved(Text) | unfinished(Text)
+
 // `text` is what the file held when this program last read or wrote it.
 pub type LogFile { path: Path, text: Text }
 
@@ -23,19 +26,23 @@ pub fn LogFile.saved_with(self, log: Log) -> LogFile {
   claim if succeeds { io.update returned _ }
   claim if succeeds { result.text == format.rewrite_log(@text, log) }
   claim before io.update(path, _, _, _) { identical(path, @path) }
-  claim never uses files except [io.update]
+  claim never uses files except [io.update, io.read]
 
   text = format.rewrite_log(@text, log)
   io.update(@path, contents => {
     // A save that failed at its last sync has left the new text there, and may be tried again.
     is_ours = contents is some(bytes) and (bytes == @text.bytes or bytes == text.bytes)
     if not is_ours {
-      fail Failure { message: "the log file has changed. Quit and open it again" }
+      fail SaveFailure.not_saved("the log file has changed. Quit and open it again")
     }
 
     copy text.bytes
   }) catch io.Error(e) {
-    fail Failure { message: "{e.unquoted()}" }
+    // The error doesn't say whether the new file had taken the old one's place.
+    reason = "{e.unquoted()}"
+    left = io.read(@path) catch _ { fail SaveFailure.unfinished(reason) }
+    if left == text.bytes { fail SaveFailure.unfinished(reason) }
+    fail SaveFailure.not_saved(reason)
   }
 
   LogFile { path: @path, text }

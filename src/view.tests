@@ -187,7 +187,8 @@ test "a save whose sync failed can be tried again, and then outlasts a power cut
   syncs = each(0, 1)
   Fs.syncs_before_failure = syncs
   screen = desk.press("{down}pink\ry")
-  expect screen.contains("Not saved: log.txt") and screen.contains("23:49:00 4:00 Can Vitamin C")
+  expect screen.contains(if syncs == 0 { "Not saved: log.txt" } else { "didn't finish: log.txt" })
+  expect screen.contains("23:49:00 4:00 Can Vitamin C")
   expect Fs.files["log.txt"] == if syncs == 0 { fixtures.log_text } else { fixtures.swapped_text }
 
   Fs.syncs_before_failure = none
