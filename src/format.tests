@@ -78,3 +78,11 @@ test "a damaged log is refused, or else kept as it is" (position: u16, byte: u8)
   log = parse_log(text, 0) catch _ { return }
   expect rewrite_log(text, log) == text
 }
+
+test "songs after a comment that ends in a bare CR aren't taken as part of it" {
+  expect parse_library("# Library\r3:00 | Can | Spoon\r") fails :bad_line(1, :control_character)
+  expect parse_log(overnight.replace("night\n", "night\r"), 0) fails :bad_line(
+    1,
+    :control_character,
+  )
+}
