@@ -86,3 +86,19 @@ test "songs after a comment that ends in a bare CR aren't taken as part of it" {
     :control_character,
   )
 }
+
+test "whatever its line endings, a file is refused or has every one of its songs" {
+  endings = ["\n", "\r\n", "\r"]
+  var library = "", log = "", has_bare_cr = false
+  for at in 0..2 {
+    before = each("", "# Read the weather", "  # 3:00 | Can | Spoon")
+    (first, second) = (endings[each(0..3)], endings[each(0..3)])
+    library.add("{before}{first}3:00 | Low | Words{second}")
+    log.add("{before}{first}{time_text(180 * at)} | 3:00 | Low | Words{second}")
+    has_bare_cr = has_bare_cr or first == "\r" or second == "\r"
+  }
+
+  songs = parse_library(library).size catch _ { -1 }
+  slots = parse_log(log, 0).slots.size catch _ { -1 }
+  for count in [songs, slots] { expect count == 2 or (count == -1 and has_bare_cr) }
+}
