@@ -18,6 +18,7 @@
 - "Every pair" means the whole log, including a pair that was too close when it was opened, even one that comes before the slot. The screen names the pair. If no single swap can mend the log, nothing is offered until the file is mended by hand.
 - A slot belongs to the clock hour that it started in when the log was opened, and the hour ends when its last slot does. Drift is measured from where that end was when the log was opened.
 - A log with a hole or an overlap between slots is refused, with the line and the expected time. A swap couldn't both close it and leave the earlier times alone. A log with no slots is refused too.
+- Lines end in LF or CR LF. A bare CR in the middle of a line is refused, even in a comment.
 - A length is from one second to under a day, written M:SS or H:MM:SS. A title may contain `|`, and an artist may not.
 - In comparing names and in the search, a space is any Unicode white space, such as a tab or a no-break space.
 - The search ignores case and accents. Spaces separate its words, which may come in any order. A mark that matches is lit like any letter. With nothing typed, the list is in the library's order.

@@ -40,6 +40,9 @@ fn entry_in(line: Str) -> Str? {
 
 fn each_entry(text: Str, handle: fn(Str) fails Problem) {
   for index, line in text.split('\n').list() {
+    // Lines that end in a bare CR would otherwise be taken as part of one song or one comment.
+    if unicode.trim(line).has('\r') { fail Error.bad_line(index + 1, :control_character) }
+
     entry = entry_in(line) else continue
     handle(entry) catch problem { fail Error.bad_line(index + 1, problem) }
   }
@@ -47,7 +50,6 @@ fn each_entry(text: Str, handle: fn(Str) fails Problem) {
 
 // The title is the rest of the line, so it may have a | in it.
 fn parse_song(entry: Str) -> Song {
-  // Otherwise a file whose lines end in a bare CR would be one song, and a swap would erase it.
   if entry.bytes.any(byte => byte < ' ' and byte != '\t') { fail Problem.control_character }
 
   (digits, some(names)) = entry.cut('|') else fail Problem.missing_field
