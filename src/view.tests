@@ -81,6 +81,17 @@ test "the screen says why nothing is offered" {
     .contains("Nina Simone is too close already, at 23:45:00 and 00:00:00")
 }
 
+test "the screen gives both times of a pair that's too close, though the artist's name is long" {
+  Fs.files["log.txt"] = copy """
+    22:00:00 | 3:00 | Wire | Mannequin
+    22:03:00 | 3:00 | Crosby, Stills, Nash & Young | Ohio
+    22:06:00 | 3:00 | Crosby, Stills, Nash & Young | Helpless
+    """.bytes
+
+  var desk = Desk()
+  expect desk.press("").cut_text("held back").1?.contains("22:06:00") == true
+}
+
 test "the count has every match that's held back, and the reason is the best one's" {
   Fs.files["log.txt"] = copy """
     22:00:00 | 3:00 | Low | Words
