@@ -92,6 +92,30 @@ test "the screen gives both times of a pair that's too close, though the artist'
   expect desk.press("").cut_text("held back").1?.contains("22:06:00") == true
 }
 
+test "each kind of reason is shown in full, for names of up to 90 letters" {
+  set_time_limit(120s)
+  words = each(1, 5, 10, 18)
+  artist = List.filled(words, "Band").join(" ")
+  title = List.filled(words, "Tune").join(" ")
+  log = "{fixtures.log_text}\n00:03:00 | 3:00 | Eno | Golden Hours"
+  Fs.files["log.txt"] = copy log.replace("Nina Simone", artist).bytes
+  (song, gap, keys, reason) = each(
+    ("3:00 | {artist} | {title}", 600, down, "{title}: {artist} also plays at 00:00:00"),
+    ("1:00 | Low | {title}", 600, down, "{title}: under 3:00 puts {artist} too close"),
+    (
+      "3:00 | Low | {title}",
+      661,
+      down.repeat(5),
+      "{artist} is too close already, at 23:45:00 and 00:00:00",
+    ),
+  )
+  Fs.files["library.txt"] = copy song.bytes
+
+  var desk = Desk(gap)
+  shown = desk.press(keys).replace("│", " ").words().list().join(" ")
+  expect shown.contains("1 held back. {reason}")
+}
+
 test "the count has every match that's held back, and the reason is the best one's" {
   Fs.files["log.txt"] = copy """
     22:00:00 | 3:00 | Low | Words
