@@ -23,7 +23,7 @@
 - In comparing names and in the search, a space is any Unicode white space, such as a tab or a no-break space.
 - The search ignores case and accents. Spaces separate its words, which may come in any order. A mark that matches is lit like any letter. With nothing typed, the list is in the library's order.
 - A slot's own song isn't offered for it, unless the length differs. A song that's elsewhere in the log is offered if it keeps the gap.
-- Below the list is a count of the matches that were held back, and the reason for the best of them. In the log, a red `!` marks plays that are already too close.
+- Below the list is a count of the matches that were held back, and the reason for the best of them, on up to four rows. In the log, a red `!` marks plays that are already too close.
 - A slot's song needn't be in the library, and keeps the log's length even if the library gives another. The library file is never written.
 - Each swap is saved at once, and there's no undo. Comments, line endings and untouched lines stay as they were.
 - If the save fails, the swap isn't made on the screen. If the log file has changed since it was opened, swaps are refused until it's opened again.

@@ -10,6 +10,9 @@ import ./view
 
 pub const input_name = "search"
 
+// A reason wraps, since its times come after names of any length. The list needs room too.
+const max_summary_rows = 4
+
 const lit = Style { color: :green, bold: true, underline: true }
 
 const song_columns = [
@@ -28,7 +31,10 @@ pub fn show(edit app: App) {
     if typed != app.typed { app.search_for(typed) }
 
     song_list(edit app)
-    ui.label(summary(app), style: Style { dim: not app.offers.songs.is_empty() })
+    ui.column(height: :at_most(max_summary_rows), () => {
+      ui.text(summary(app), style: Style { dim: not app.offers.songs.is_empty() })
+    })
+
     if is_entered { app.ask_to_swap() }
     if ui.is_pressed(:escape, help: "back to the log") {
       app.search_for("")
