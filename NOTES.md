@@ -2,6 +2,9 @@
 
 ## Open questions
 - **Should look-alike characters make one artist?** README.md's rule names only case, accents, certain marks and spaces. Ignoring case and accents also makes "æ" equal "ae", "ß" equal "ss" and a full-width character equal the plain one, and takes ʻ ʼ ′ as `'`, „ ″ as `"` and − as `-`. That's kept, in comparing names and in the search, since telling them apart could let an artist past the gap or hide a song.
+- **Should more marks count as the keyboard's?** Your list doesn't have … for `...`, or ´ and a backtick for `'`. So `...baby` doesn't find "…Baby One More Time", and "Guns N´ Roses" can play straight after "Guns N' Roses". They're left apart, since you asked that nothing more be guessed.
+- **Should a log's line be refused in the library?** `00:03:43 | 4:50 | Can | Spoon` is also a valid library line: a song of 3:43 by "4:50", called "Can | Spoon". It's listed that way, and isn't kept apart from Can. Refusing it would also refuse a real song of that shape.
+- **Does anything read the log through a hard link?** A save puts a new file in the old one's place, so that a power cut can't leave half a log. A symbolic link follows that, but another hard link keeps the old log.
 
 ## Rules that must always hold
 1. Each slot starts exactly when the one before it ends.
