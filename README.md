@@ -53,7 +53,7 @@ All of this is only tested:
 - **The files.** The proofs begin with the songs that were read, and end with the log that's handed over to be saved. Reading the text and writing it back are tested, including after a full disk, a failed sync, a power cut or another person's edit.
 - **Names.** The proofs take as given which spellings count as one artist or one song.
 - **Matching.** Which names match what's typed, how they rank and which letters are lit comes from the `extra/fuzzy` library. Its matches are compared with a plain search of 600 songs.
-- **The screen.** The proofs don't cover which key does what, how times, lengths and reasons are worded, or the terminal library that draws them and carries the state from key to key. Random sessions of moves, searches, reloads and swaps compare the screen and the saved file with a plain model.
+- **The screen.** The proofs cover what's worked out, but of what's drawn, only the `!` marks, the number of songs listed and the dialog's new song. They don't cover which key does what, what's said after a failed save, or the terminal library that carries the state from key to key. Random sessions of moves, searches, reloads and swaps compare the screen and the saved file with a plain model.
 - **Size.** A script runs the built program on 12,000 slots and 100,000 songs.
 
 The program isn't proved never to panic. Positions in lists and arithmetic are checked as it runs, and a panic undoes that key on the screen.
