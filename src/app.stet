@@ -27,7 +27,7 @@ pub type App {
 
   // The list is never out of date: each song in it keeps the gap, in this slot of this log.
   claim every id in @offers.songs {
-    @log.songs.has(id) and keeps_gap(@log.value, @slot, @log.songs.at(id))
+    @log.has_song(@slot) and @log.songs.has(id) and keeps_gap(@log.value, @slot, @log.songs.at(id))
   }
 
   // Nor is it ever incomplete: it's the whole library's answer for this slot and what's typed.
@@ -44,8 +44,9 @@ pub type App {
 
   // Only a confirmed swap changes a slot's song or its time.
   claim every method except [confirm_swap] {
-    @log.slots == (old @log).slots
-      and every at in 0..@log.slots.size { @log.song_in(at) == (old @log).song_in(at) }
+    @log.slots == (old @log).slots and every at in 0..@log.slots.size {
+      if @log.has_song(at) { @log.song_in(at) == (old @log).song_in(at) }
+    }
   }
 
   // While the dialog is open, it goes on asking about the same song and slot.
@@ -154,7 +155,13 @@ spec fn is_swap_of(after: Log, app: App) -> Bool {
     and after.slots.size == app.log.slots.size
     and after.slots[0].start == app.log.slots[0].start
     and every at in 0..after.slots.size {
-      after.song_in(at) == if at == app.slot { app.chosen_song() } else { app.log.song_in(at) }
+      if app.log.has_song(at) {
+        after.has_song(at)
+          and after.song_in(at)
+            == if at == app.slot { app.chosen_song() } else { app.log.song_in(at) }
+      } else {
+        after.slots[at].content == app.log.slots[at].content
+      }
     }
 }
 

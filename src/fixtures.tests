@@ -1,5 +1,8 @@
 // A small station, and the keys that the tests press.
 import system { FakeDisk }
+import ./log { Entry, Log }
+import ./song { Song }
+import ./times { TimeOfDay }
 
 pub const up = "\x1b[A"
 pub const down = "\x1b[B"
@@ -39,4 +42,8 @@ pub fn disk() -> FakeDisk {
   station.files["log.txt"] = copy log_text.bytes
   station.files["library.txt"] = copy library_text.bytes
   station
+}
+
+pub fn log_of_songs(gap: Size, first_start: TimeOfDay, songs: [Song]) -> Log {
+  Log(gap, first_start, songs.map(song => Entry.song(song)))
 }

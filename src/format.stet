@@ -1,7 +1,9 @@
 // The two text files. A library's lines are `LENGTH | ARTIST | TITLE`, and a log's have `START | `
-// in front of that. Both may have blank lines, and comments that begin with #.
+// in front of that. A log may also have breaks, as `START | LENGTH | [NAME]`. Both may have blank
+// lines, and comments that begin with #.
 import unicode
-import ./log { Log }
+import ./breaks { Break }
+import ./log { Entry, Log }
 import ./song { Song }
 import ./times { TimeOfDay, length_text, time_of_day, time_text }
 
@@ -10,6 +12,9 @@ pub type Problem =
   | bad_start
   | bad_length
   | control_character
+  | not_a_break
+  | blank_name
+  | bad_timing
   | not_back_to_back(expected: TimeOfDay)
 
 pub type Error = bad_line(number: Int, Problem) | no_slots
@@ -20,6 +25,9 @@ fn Problem.message(self) -> Text {
     :bad_start => "expected a start time such as 23:05:00"
     :bad_length => "expected a length such as 3:45, above nothing and under a day"
     :control_character => "the line has a control character"
+    :not_a_break => "expected ARTIST | TITLE after the length, or a break's [NAME]"
+    :blank_name => "the break's name is blank"
+    :bad_timing => "expected nothing after the break's name"
     :not_back_to_back(expected) =>
       "this slot should start at {time_text(expected)}, when the one before it ends"
   }
@@ -48,9 +56,13 @@ fn each_entry(text: Str, handle: fn(Str) fails Problem) {
   }
 }
 
+fn refuse_control_characters(text: Str) {
+  if text.bytes.any(byte => byte < ' ' and byte != '\t') { fail Problem.control_character }
+}
+
 // The title is the rest of the line, so it may have a | in it.
 fn parse_song(entry: Str) -> Song {
-  if entry.bytes.any(byte => byte < ' ' and byte != '\t') { fail Problem.control_character }
+  refuse_control_characters(entry)
 
   (digits, some(names)) = entry.cut('|') else fail Problem.missing_field
   (artist, some(title)) = names.cut('|') else fail Problem.missing_field
@@ -62,10 +74,24 @@ fn parse_song(entry: Str) -> Song {
   Song(length, unicode.trim(artist), unicode.trim(title))
 }
 
-fn parse_slot(entry: Str) -> (TimeOfDay, Song) {
+fn parse_break(entry: Str) -> Entry {
+  refuse_control_characters(entry)
+
+  (digits, some(field)) = entry.cut('|') else fail Problem.missing_field
+  opened = unicode.trim(field).strip_prefix("[") else fail Problem.not_a_break
+  (name, some(timing)) = opened.cut(']') else fail Problem.not_a_break
+  if unicode.trim(name).is_empty() { fail Problem.blank_name }
+  if not timing.is_empty() { fail Problem.bad_timing }
+
+  length = times.parse_length(unicode.trim(digits)) else fail Problem.bad_length
+  :break(Break { name: unicode.trim(name) }, length)
+}
+
+// Only the number of fields tells a break from a song, whose artist may be in brackets too.
+fn parse_slot(entry: Str) -> (TimeOfDay, Entry) {
   (time, some(rest)) = entry.cut('|') else fail Problem.missing_field
   start = times.parse_time(unicode.trim(time)) else fail Problem.bad_start
-  (start, parse_song(rest))
+  (start, if rest.count("|") == 1 { parse_break(rest) } else { :song(parse_song(rest)) })
 }
 
 pub fn parse_library(text: Str) -> List<Song> {
@@ -78,17 +104,17 @@ pub fn parse_library(text: Str) -> List<Song> {
 pub fn parse_log(text: Str, gap: Size) -> Log {
   claim if succeeds { result.slots.size > 0 and result.gap == gap }
 
-  var plays = List<Song>(), first_start: TimeOfDay = 0, next_start: TimeOfDay = 0
+  var plays = List<Entry>(), first_start: TimeOfDay = 0, next_start: TimeOfDay = 0
   each_entry(text, entry => {
-    (start, song) = parse_slot(entry)
+    (start, play) = parse_slot(entry)
     if plays.is_empty() {
       first_start = start
     } else if start != next_start {
       fail Problem.not_back_to_back(next_start)
     }
 
-    next_start = time_of_day(Int(start) + song.length)
-    plays.push(song)
+    next_start = time_of_day(Int(start) + play.length())
+    plays.push(play)
   })
 
   if plays.is_empty() { fail Error.no_slots }
@@ -101,7 +127,7 @@ pub fn rewrite_log(text: Str, log: Log) -> Text {
   var lines = List<Text>(), at = 0
   for line in text.split('\n') {
     if entry_in(line) is some(entry) {
-      lines.push(line.replace(entry, rewrite_slot(entry, log.slots[at].start, log.song_in(at))))
+      lines.push(line.replace(entry, rewrite_slot(entry, log, at)))
       at += 1
     } else {
       lines.push(line)
@@ -111,9 +137,11 @@ pub fn rewrite_log(text: Str, log: Log) -> Text {
   lines.join("\n")
 }
 
-fn rewrite_slot(entry: Str, start: Int, song: Song) -> Text {
-  (old_start, old_song) = parse_slot(entry) catch _ { panic("the log was read from this text") }
-  if song != old_song {
+fn rewrite_slot(entry: Str, log: Log, at: Size) -> Text {
+  (old_start, old_play) = parse_slot(entry) catch _ { panic("the log was read from this text") }
+  start = log.slots[at].start
+  if old_play is :song(old_song) and log.song_in(at) != old_song {
+    song = log.song_in(at)
     return "{time_text(start)} | {length_text(song.length)} | {song.artist} | {song.title}"
   }
 

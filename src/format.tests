@@ -102,3 +102,32 @@ test "whatever its line endings, a file is refused or has every one of its songs
   slots = parse_log(log, 0).slots.size catch _ { -1 }
   for count in [songs, slots] { expect count == 2 or (count == -1 and has_bare_cr) }
 }
+
+fn entry_of(field: Str) -> Entry { parse_slot("00:50:10 | 0:40 | {field}").1 }
+
+test "a line of three fields is a break, with its name in brackets" {
+  expect entry_of(each("[Top of hour]", "[ Top of hour\u{a0}]"))
+    == :break(Break { name: "Top of hour" }, 40)
+  expect entry_of(each("Link", "[Link", "Link]", "a [Link]")) fails :not_a_break
+  expect entry_of(each("[]", "[ ]", "[\u{a0}]")) fails :blank_name
+  expect entry_of(each("[Link] fixd", "[Li]nk]")) fails :bad_timing
+  expect entry_of("[Li\x1bnk]") fails :control_character
+  expect parse_slot("00:50:10 | 0:00 | [Link]") fails :bad_length
+}
+
+test "a line of four fields is a song, whatever brackets it has" {
+  expect entry_of("[dunkelbunt] | Cinnamon Girl")
+    == :song(Song(40, "[dunkelbunt]", "Cinnamon Girl"))
+  expect entry_of("[News | Weather]") == :song(Song(40, "[News", "Weather]"))
+  expect entry_of("[Ident] |") fails :missing_field
+}
+
+test "the library has no breaks" {
+  expect parse_library("0:10 | [Ident]") fails :bad_line(1, :missing_field)
+}
+
+test "a break's line gets its new start, and keeps the rest" {
+  text = "0:00:00 | 3:00 | Can | Spoon\n0:03:00|00:10|[ Ident ] \r\n"
+  expect swapped(text, 0, Song(60, "Wire", "Mannequin"))
+    == "00:00:00 | 1:00 | Wire | Mannequin\n00:01:00|00:10|[ Ident ] \r\n"
+}

@@ -1,12 +1,25 @@
 // The day's log: its slots, their airtimes, and the swap that moves them.
 import idmap { Id, IdMap }
+import ./breaks { Break }
 import ./separation { Opening, is_separated, keeps_gap }
 import ./song { Song }
-import ./times { TimeOfDay }
+import ./times { Length, TimeOfDay }
+
+// What one line of a log puts on the air.
+pub type Entry = song(Song) | break(Break, Length)
+
+pub fn Entry.length(self) -> Length {
+  match self {
+    :song(song) => song.length
+    :break(_, length) => length
+  }
+}
+
+pub type Content = song(Id<Song>) | break(Break)
 
 // The times are in seconds from the midnight before the log begins. The planned ones are those that
 // the slot had when the log was opened.
-pub data Slot { song: Id<Song>, start: Int, planned_start: Int, planned_end: Int }
+pub data Slot { content: Content, start: Int, length: Length, planned_start: Int, planned_end: Int }
 
 pub type Log {
   // The station's minimum gap between plays by one artist, in seconds.
@@ -15,57 +28,82 @@ pub type Log {
   pub readonly songs: IdMap<Song>,
   pub readonly slots: List<Slot>,
 }
-  // Every slot has a song.
-  claim every slot in @slots { @songs.has(slot.song) }
+  // A song's slot has that song, and is as long as it is.
+  claim every slot in @slots {
+    if slot.content is :song(id) { @songs.has(id) and @songs.at(id).length == slot.length }
+  }
+
   // Each slot starts exactly when the one before it ends.
   claim every at in 1..@slots.size {
-    @slots[at].start == @slots[at - 1].start + @songs.at(@slots[at - 1].song).length
+    @slots[at].start == @slots[at - 1].start + @slots[at - 1].length
   }
 
   // So did the plan.
   claim every slot in @slots { slot.planned_start < slot.planned_end }
   claim every at in 1..@slots.size { @slots[at].planned_start == @slots[at - 1].planned_end }
 
-// Returns a log that plays these songs one after another.
-pub fn Log.new(gap: Size, first_start: TimeOfDay, plays: [Song]) -> Log {
-  claim result.gap == gap and result.slots.size == plays.size
-  claim every at in 0..plays.size { result.song_in(at) == plays[at] }
-  claim if plays.size > 0 { result.slots[0].start == first_start }
+// Returns a log that plays these entries one after another.
+pub fn Log.new(gap: Size, first_start: TimeOfDay, entries: [Entry]) -> Log {
+  claim result.gap == gap and result.slots.size == entries.size
+  claim every at, entry in entries {
+    slot = result.slots[at]
+    match entry {
+      :song(song) => result.has_song(at) and result.song_in(at) == song
+      :break(pause, length) => slot.content == :break(pause) and slot.length == length
+    }
+  }
+
+  claim if entries.size > 0 { result.slots[0].start == first_start }
   claim every at, slot in result.slots {
     slot.planned_start == slot.start and slot.planned_end == result.end_of(at)
   }
 
   var songs = IdMap<Song>.new(), slots = List<Slot>(), start: Int = first_start
-  for play in plays {
-    end = start + play.length
-    slots.push(Slot { song: songs.add(play), start, planned_start: start, planned_end: end })
-    start = end
+  for entry in entries {
+    content: Content = match entry {
+      :song(song) => :song(songs.add(song))
+      :break(pause, _) => :break(pause)
+    }
+
+    length = entry.length()
+    slots.push(Slot { content, start, length, planned_start: start, planned_end: start + length })
+    start += length
   }
 
   Log { gap, songs, slots }
 }
 
-pub fn Log.song_in(self, at: Size) -> read Song {
-  require at < @slots.size
+fn Slot.song(self) -> Id<Song>? {
+  if @content is :song(id) { id } else { none }
+}
 
-  @songs.at(@slots[at].song)
+// Returns false for a break.
+pub fn Log.has_song(self, at: Size) -> Bool { at < @slots.size and @slots[at].content is :song(_) }
+
+pub fn Log.song_in(self, at: Size) -> read Song {
+  require @has_song(at)
+
+  @songs.at(@slots[at].song() else panic("the slot has a song"))
 }
 
 pub fn Log.end_of(self, at: Size) -> Int {
   require at < @slots.size
 
-  @slots[at].start + @song_in(at).length
+  @slots[at].start + @slots[at].length
 }
 
 // Replaces the library's songs, and returns the new ones' ids. Each slot keeps the song that it
 // has.
 pub fn Log.load_library(edit self, library: [Song]) -> List<Id<Song>> {
   claim @gap == old @gap and @slots == old @slots
-  claim every at in 0..@slots.size { @song_in(at) == (old self).song_in(at) }
+  claim every at in 0..@slots.size {
+    if @has_song(at) { @song_in(at) == (old self).song_in(at) }
+  }
+
   claim result.size == library.size
   claim every at, id in result { @songs.has(id) and @songs.at(id) == library[at] }
 
-  in_use = Set.of(@slots.map(slot => slot.song))
+  in_use = Set.of(@slots.filter_map(slot => slot.song()))
   @songs.retain((id, _) => in_use.has(id))
 
   var ids = List<Id<Song>>()
@@ -76,19 +114,19 @@ pub fn Log.load_library(edit self, library: [Song]) -> List<Id<Song>> {
 // Puts the song in this slot, and moves every later slot by the change in length. Fails with a
 // Refusal if that wouldn't keep the gap.
 pub fn Log.swap(edit self, at: Size, song: Id<Song>) {
-  require at < @slots.size, @songs.has(song)
+  require @has_song(at), @songs.has(song)
   claim succeeds == keeps_gap(old self, at, (old @songs).at(song))
   claim if succeeds {
-    is_separated(self) and @slots[at].song == song
+    is_separated(self) and @slots[at].content == :song(song)
   } else {
     identical(self, old self)
   }
 
-  // No other slot's song changes, and neither does the plan.
+  // No other slot's song or break changes, and neither does the plan.
   claim @gap == old @gap and identical(@songs, old @songs) and @slots.size == old @slots.size
   claim every other, slot in @slots {
     was = (old @slots)[other]
-    (other == at or slot.song == was.song)
+    (other == at or slot.content == was.content)
       and slot.planned_start == was.planned_start
       and slot.planned_end == was.planned_end
   }
@@ -107,8 +145,10 @@ pub fn Log.swap(edit self, at: Size, song: Id<Song>) {
 
   if Opening(self, at).refusal(@songs.at(song)) is some(refusal) { fail refusal }
 
-  shift = Int(@songs.at(song).length) - @song_in(at).length
-  @slots[at].song = song
+  length = @songs.at(song).length
+  shift = Int(length) - @slots[at].length
+  @slots[at].content = :song(song)
+  @slots[at].length = length
   for later in at + 1..@slots.size { @slots[later].start += shift }
 }
 
@@ -139,7 +179,7 @@ pub fn Log.hour_of(self, at: Size) -> Hour {
   // The hour ends with the last slot in the whole log that was planned to start in it.
   claim any last in at..@slots.size {
     (every other, slot in @slots { (slot.planned_start < result.top + 3600) == (other <= last) })
-      and result.end == @slots[last].start + @song_in(last).length
+      and result.end == @slots[last].start + @slots[last].length
       and result.drift == result.end - @slots[last].planned_end
   }
 

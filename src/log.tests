@@ -1,8 +1,9 @@
+import ./fixtures { log_of_songs }
 import ./times { hour }
 
 // Four songs of 20 minutes from 23:00, so the last one begins the hour after midnight.
 fn late_log() -> Log {
-  Log(1800, 23 * hour, ["A", "B", "C", "D"].map(artist => Song(1200, artist, "Title")))
+  log_of_songs(1800, 23 * hour, ["A", "B", "C", "D"].map(artist => Song(1200, artist, "Title")))
 }
 
 fn Log.swap_in(edit self, at: Size, song: Song) { @swap(at, @load_library([song])[0]) }

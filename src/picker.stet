@@ -23,8 +23,7 @@ const song_columns = [
 ]
 
 pub fn show(edit app: App) {
-  start = time_text(app.log.slots[app.slot].start)
-  ui.panel("Replace {app.log.song_in(app.slot).title} at {start}", () => {
+  ui.panel(heading(app.log.value, app.slot), () => {
     var typed = copy app.typed
     is_entered =
       ui.text_input(input_name, edit typed, placeholder: "Type part of a title or an artist")
@@ -41,6 +40,14 @@ pub fn show(edit app: App) {
       ui.focus(view.log_name)
     }
   })
+}
+
+fn heading(log: Log, at: Size) -> Text {
+  start = time_text(log.slots[at].start)
+  match log.slots[at].content {
+    :song(_) => "Replace {log.song_in(at).title} at {start}"
+    :break(pause) => "{pause.name} at {start}"
+  }
 }
 
 // Enter doesn't confirm, so that holding it down can't swap a song.
@@ -103,6 +110,7 @@ fn lit_label(letters: [Letter]) {
 }
 
 fn summary(app: App) -> Text {
+  if not app.log.has_song(app.slot) { return "A break can't be swapped" }
   if app.offers.held_back is some(held) {
     return "{held.count.with_commas()} held back. {reason_text(app.log.value, held)}"
   }

@@ -49,19 +49,17 @@ pub data HeldBack { count: Size, best: Id<Song>, reason: Refusal }
 
 pub data Offers { songs: List<Id<Song>>, held_back: HeldBack? }
 
-// The slot's own song is neither offered nor held back.
+// The slot's own song is neither offered nor held back, and nor is any song in a break's slot.
 pub spec fn can_replace(log: Log, at: Size, id: Id<Song>) -> Bool {
-  require at < log.slots.size
-
-  log.songs.get(id) is some(song)
+  log.has_song(at)
+    and log.songs.get(id) is some(song)
     and not song.is_same_track(log.song_in(at))
     and keeps_gap(log, at, song)
 }
 
 spec fn is_held_back(log: Log, at: Size, id: Id<Song>) -> Bool {
-  require at < log.slots.size
-
-  log.songs.get(id) is some(song)
+  log.has_song(at)
+    and log.songs.get(id) is some(song)
     and not song.is_same_track(log.song_in(at))
     and not keeps_gap(log, at, song)
 }
@@ -69,10 +67,15 @@ spec fn is_held_back(log: Log, at: Size, id: Id<Song>) -> Bool {
 // A song is offered if it keeps the gap, and isn't the one that's being replaced.
 pub fn Offers.new(log: Log, at: Size, matches: [Id<Song>]) -> Offers {
   require at < log.slots.size
-  claim every id in result.songs { log.songs.has(id) and keeps_gap(log, at, log.songs.at(id)) }
+  claim every id in result.songs {
+    log.has_song(at) and log.songs.has(id) and keeps_gap(log, at, log.songs.at(id))
+  }
+
   claim every id in matches {
     song = log.songs.at(id)
-    if keeps_gap(log, at, song) and not song.is_same_track(log.song_in(at)) { result.songs.has(id) }
+    if log.has_song(at) and keeps_gap(log, at, song) and not song.is_same_track(log.song_in(at)) {
+      result.songs.has(id)
+    }
   }
 
   // Nothing else is offered, and the offers keep their ranking.
@@ -86,6 +89,8 @@ pub fn Offers.new(log: Log, at: Size, matches: [Id<Song>]) -> Offers {
       and refused.first() == held.best
       and is_true_reason(held.reason, log, at, log.songs.at(held.best))
   }
+
+  if not log.has_song(at) { return Offers { songs: [], held_back: none } }
 
   opening = Opening(log, at)
   var songs = List<Id<Song>>(), held_back: HeldBack? = none

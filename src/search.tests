@@ -1,4 +1,5 @@
 import random
+import ./fixtures { log_of_songs }
 import ./spellings { names, respelled, with_any_marks }
 
 const library_songs = [
@@ -12,7 +13,7 @@ const library_songs = [
 
 // Searches for the second slot of a log in which Can plays just before Wire.
 fn search(typed: Str) -> (Log, Offers) {
-  var log = Log(600, 0, [Song(180, "Can", "Vitamin C"), Song(200, "Wire", "Mannequin")])
+  var log = log_of_songs(600, 0, [Song(180, "Can", "Vitamin C"), Song(200, "Wire", "Mannequin")])
   library = Library.load(edit log, library_songs)
   (log, Offers(log, 1, library.matches(typed)))
 }
@@ -63,7 +64,7 @@ test "a large library gives each song that matches, once, and no other" (seed: u
     songs.push(Song(200, artist, if at % 7 == 0 { title.replace("e", "É") } else { title }))
   }
 
-  var log = Log(600, 0, [Song(200, "Wire", "Mannequin")])
+  var log = log_of_songs(600, 0, [Song(200, "Wire", "Mannequin")])
   library = Library.load(edit log, songs)
   for typed in ["", "e", "{random_word(3, edit rng)} {random_word(2, edit rng)}"] {
     var expected = List<u64>()
@@ -81,7 +82,7 @@ test "a slot's own song is left out however it's written, and no other song is" 
     own = Song(200, respelled("The Go-Go's", edit rng), respelled(title, edit rng))
     songs =
       names.map(name => Song(200, respelled("The Go-Go's", edit rng), respelled(name, edit rng)))
-    var log = Log(600, 0, [own])
+    var log = log_of_songs(600, 0, [own])
     ids = log.load_library(songs)
     offered = Offers(log, 0, ids).songs
     for at, name in names { expect offered.has(ids[at]) == (name != title) }
@@ -108,7 +109,7 @@ test "the typed letters are lit, with their accents" {
 
 // Returns the positions of the songs that are offered for a slot that any of them could go in.
 fn offered_among(songs: [Song], typed: Str) -> List<Size> {
-  var log = Log(600, 0, [Song(200, "Wire", "Mannequin")])
+  var log = log_of_songs(600, 0, [Song(200, "Wire", "Mannequin")])
   library = Library.load(edit log, songs)
   Offers(log, 0, library.matches(typed)).songs.filter_map(id => library.ids.find(id))
 }

@@ -10,40 +10,47 @@ import ./song { Song }
 pub spec fn is_separated(log: Log) -> Bool {
   every later in 0..log.slots.size {
     every earlier in 0..later {
-      if log.song_in(earlier).artist_key == log.song_in(later).artist_key {
-        log.slots[later].start - (log.slots[earlier].start + log.song_in(earlier).length) >= log.gap
-      }
+      if have_one_artist(log, earlier, later) { rest_between(log, earlier, later) >= log.gap }
     }
   }
 }
 
 // The same rule, for the log as it would be with this song in this slot.
 pub spec fn keeps_gap(log: Log, at: Size, song: Song) -> Bool {
-  require at < log.slots.size
+  require log.has_song(at)
 
   every later in 0..log.slots.size {
     every earlier in 0..later {
-      first = if earlier == at { song } else { log.song_in(earlier) }
-      second = if later == at { song } else { log.song_in(later) }
-      shift = song.length - log.song_in(at).length
-      end = log.slots[earlier].start + (if earlier > at { shift } else { 0 }) + first.length
-      start = log.slots[later].start + (if later > at { shift } else { 0 })
-      if first.artist_key == second.artist_key { start - end >= log.gap }
+      if log.has_song(earlier) and log.has_song(later) {
+        first = if earlier == at { song } else { log.song_in(earlier) }
+        second = if later == at { song } else { log.song_in(later) }
+        shift = song.length - log.song_in(at).length
+        end = log.slots[earlier].start + (if earlier > at { shift } else { 0 }) + first.length
+        start = log.slots[later].start + (if later > at { shift } else { 0 })
+        if first.artist_key == second.artist_key { start - end >= log.gap }
+      }
     }
   }
+}
+
+// A break has no artist.
+spec fn have_one_artist(log: Log, first: Size, second: Size) -> Bool {
+  log.has_song(first)
+    and log.has_song(second)
+    and log.song_in(first).artist_key == log.song_in(second).artist_key
 }
 
 // The time from the end of one slot to the start of a later one.
 spec fn rest_between(log: Log, earlier: Size, later: Size) -> Int {
   require earlier < later < log.slots.size
 
-  log.slots[later].start - (log.slots[earlier].start + log.song_in(earlier).length)
+  log.slots[later].start - (log.slots[earlier].start + log.slots[earlier].length)
 }
 
 // These two slots break the rule.
 spec fn are_too_close(log: Log, earlier: Size, later: Size) -> Bool {
   earlier < later < log.slots.size
-    and log.song_in(earlier).artist_key == log.song_in(later).artist_key
+    and have_one_artist(log, earlier, later)
     and rest_between(log, earlier, later) < log.gap
 }
 
@@ -60,18 +67,18 @@ pub type Refusal =
 
 // What the reason tells the producer is so, for this song in this slot.
 pub spec fn is_true_reason(reason: Refusal, log: Log, at: Size, song: Song) -> Bool {
-  require at < log.slots.size
+  require log.has_song(at)
 
   match reason {
     :clash_elsewhere(pair) =>
       are_too_close(log, pair.earlier, pair.later) and (pair.later < at or at < pair.earlier)
-    :artist_nearby(slot) => slot < log.slots.size
+    :artist_nearby(slot) => log.has_song(slot)
       and slot != at
       and log.song_in(slot).artist_key == song.artist_key
       and rest_between(log, min(slot, at), max(slot, at)) < log.gap
     // A song of the shortest length leaves the pair exactly the gap apart.
     :too_short(pair, shortest) => pair.earlier < at < pair.later < log.slots.size
-      and log.song_in(pair.earlier).artist_key == log.song_in(pair.later).artist_key
+      and have_one_artist(log, pair.earlier, pair.later)
       and rest_between(log, pair.earlier, pair.later) + shortest - log.song_in(at).length == log.gap
       and song.length < shortest
   }
@@ -87,7 +94,7 @@ pub type Opening {
 }
 
 pub fn Opening.new(log: Log, at: Size) -> Opening {
-  require at < log.slots.size
+  require log.has_song(at)
   claim every song: Song { (result.refusal(song) is none) == keeps_gap(log, at, song) }
   claim every song: Song {
     if result.refusal(song) is some(reason) { is_true_reason(reason, log, at, song) }
@@ -109,7 +116,7 @@ proof fn in_order(log: Log, count: Int) {
   require 0 <= count <= log.slots.size
   claim every later in 0..count {
     every earlier in 0..later {
-      log.slots[earlier].start + log.song_in(earlier).length <= log.slots[later].start
+      log.slots[earlier].start + log.slots[earlier].length <= log.slots[later].start
     }
   }
 
@@ -138,7 +145,7 @@ spec fn is_repeat(log: Log, at: Size, earlier: Int, later: Int) -> Bool {
   0 <= earlier < later < log.slots.size
     and earlier != at
     and later != at
-    and log.song_in(earlier).artist_key == log.song_in(later).artist_key
+    and have_one_artist(log, earlier, later)
 }
 
 // Each repeat before `end` has one of these pairs inside it.
@@ -160,14 +167,16 @@ fn repeats(log: Log, at: Size) -> List<Pair> {
   var pairs = List<Pair>(), latest = Map<Text, Size>()
   for later in 0..log.slots.size {
     invariant every key, slot in latest {
-      slot < later and slot != at and log.song_in(slot).artist_key == key
+      slot < later and slot != at and log.has_song(slot) and log.song_in(slot).artist_key == key
     }
 
     invariant every slot in 0..later {
-      slot == at or (latest.get(log.song_in(slot).artist_key) is some(last) and slot <= last)
+      if slot != at and log.has_song(slot) {
+        latest.get(log.song_in(slot).artist_key) is some(last) and slot <= last
+      }
     }
 
-    if later == at { continue }
+    if later == at or not log.has_song(later) { continue }
     artist = log.song_in(later).artist_key
     if latest.get(artist) is some(earlier) { pairs.push(Pair { earlier, later }) }
     latest[artist] = later
@@ -194,8 +203,11 @@ fn nearby_artists(log: Log, at: Size) -> Map<Text, Size> {
   nearby
 }
 
+// Returns true if the other slot has a song that plays within the gap of this one.
 fn is_near(log: Log, at: Size, other: Size) -> Bool {
-  other != at and shortfall(log, Pair { earlier: min(at, other), later: max(at, other) }) > 0
+  other != at
+    and log.has_song(other)
+    and shortfall(log, Pair { earlier: min(at, other), later: max(at, other) }) > 0
 }
 
 // Returns true if this slot's artist also plays within the gap of it, as a log may when it's
@@ -209,6 +221,7 @@ pub fn has_clash(log: Log, at: Size) -> Bool {
   // A log that keeps the gap has no marks.
   claim if is_separated(log) { not result }
 
+  if not log.has_song(at) { return false }
   for other in 0..log.slots.size {
     if is_near(log, at, other) and log.song_in(other).artist_key == log.song_in(at).artist_key {
       return true

@@ -1,11 +1,12 @@
 import random
+import ./fixtures { log_of_songs }
 import ./search
 import ./spellings { names, respelled }
 import ./times
 
 // Each letter is an artist's song of 100 seconds.
 fn log_of(artists: Str, gap: Size) -> Log {
-  Log(gap, 0, artists.char_list().map(artist => Song(100, "{artist}", "Title")))
+  log_of_songs(gap, 0, artists.char_list().map(artist => Song(100, "{artist}", "Title")))
 }
 
 fn refusal_in(log: Log, at: Size, artist: Str, length: times.Length) -> Refusal? {
@@ -59,7 +60,7 @@ test "matches a simple model" (
   other: (Artist, Brief),
 ) {
   plays = drawn.first_items(8)
-  log = Log(gap, 0, plays.map(((artist, length)) => Song(length, artist.name, "Title")))
+  log = log_of_songs(gap, 0, plays.map(((artist, length)) => Song(length, artist.name, "Title")))
   for at in 0..plays.size {
     var swapped = copy plays
     swapped[at] = other
@@ -69,7 +70,7 @@ test "matches a simple model" (
 
 test "just the plays that are too close are marked" (drawn: List<(Artist, Brief)>, gap: SmallGap) {
   plays = drawn.first_items(8)
-  log = Log(gap, 0, plays.map(((artist, length)) => Song(length, artist.name, "Title")))
+  log = log_of_songs(gap, 0, plays.map(((artist, length)) => Song(length, artist.name, "Title")))
   var marked = List.filled(plays.size, false)
   for later in 0..plays.size {
     for earlier in 0..later {
@@ -91,9 +92,9 @@ test "an artist keeps the gap however the name is written, and holds back nobody
       is_same = playing == other
       first = Song(100, respelled(playing, edit rng), "First")
       second = Song(100, respelled(other, edit rng), "Second")
-      expect has_clash(Log(1, 0, [first, second]), 0) == is_same
+      expect has_clash(log_of_songs(1, 0, [first, second]), 0) == is_same
 
-      var log = Log(1, 0, [first, Song(100, "Wire", "Mannequin")])
+      var log = log_of_songs(1, 0, [first, Song(100, "Wire", "Mannequin")])
       ids = log.load_library([second])
       expect search.Offers(log, 1, ids).songs.is_empty() == is_same
       if is_same { expect log.swap(1, ids[0]) fails :artist_nearby(0) }

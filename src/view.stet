@@ -81,22 +81,28 @@ fn slot_cell(log: Log, at: Size, column: Size) {
   // The artist's cell is drawn, and has the mark just if the play is too close to another.
   claim ui.label called
   claim before ui.label(text, _, _, _, _) {
-    artist = log.song_in(at).artist
+    name = artist_or_break(log, at)
     if column == 3 {
-      text == if separation.has_clash(log, at) { "! {artist}" } else { artist }
+      text == if separation.has_clash(log, at) { "! {name}" } else { name }
     }
   }
 
   slot = log.slots[at]
-  song = log.song_in(at)
   shift = slot.start - slot.planned_start
   match column {
     0 => ui.label(time_text(slot.start))
     1 => ui.label(if shift == 0 { "" } else { change_text(shift) }, style: moved, align: :right)
-    2 => ui.label(length_text(song.length), align: :right)
-    3 if separation.has_clash(log, at) => ui.label("! {song.artist}", style: alarm)
-    3 => ui.label(song.artist)
-    else => ui.label(song.title)
+    2 => ui.label(length_text(slot.length), align: :right)
+    3 if separation.has_clash(log, at) => ui.label("! {artist_or_break(log, at)}", style: alarm)
+    3 => ui.label(artist_or_break(log, at))
+    else => ui.label(if log.has_song(at) { log.song_in(at).title[..] } else { "" })
+  }
+}
+
+fn artist_or_break(log: Log, at: Size) -> Text {
+  match log.slots[at].content {
+    :song(_) => log.song_in(at).artist
+    :break(pause) => "[{pause.name}]"
   }
 }
 

@@ -477,3 +477,29 @@ test "a song is found by the keyboard's own letters and marks, and by a pasted s
   _ = desk.press(typed)
   expect desk.offered() == [title]
 }
+
+const ident_log = """
+  22:52:00 | 3:00 | Low | Words
+  22:55:00 | 0:10 | [Ident]
+  22:55:10 | 4:00 | Can | Spoon
+  22:59:10 | 1:00 | [Ident]
+  23:00:10 | 3:00 | Low | Sunflower
+  """
+
+test "a break has a row and an hour, never clashes, and its time counts toward the gap" {
+  Fs.files["log.txt"] = copy ident_log.bytes
+  var at_gap = Desk(gap: 310), too_near = Desk(gap: 311)
+  screen = at_gap.press("")
+  expect screen.contains("22:55:00 0:10 [Ident]") and not screen.contains("!")
+  expect screen.contains("The 22:00 hour ends at 23:00:10")
+  expect too_near.press("").count("!") == 2 and too_near.press("").count("! Low") == 2
+}
+
+test "a break can't be swapped, even if the log opens on it" {
+  log = ident_log.cut('\n').1 else ""
+  Fs.files["log.txt"] = copy log.bytes
+  var desk = Desk()
+  screen = desk.press(each("", "pink", "pink\ry", "{ctrl_r}\r\ry", "pink\t{down}{down}\t\ry"))
+  expect screen.contains("A break can't be swapped") and not screen.contains("held back")
+  expect desk.offered().is_empty() and Fs.files["log.txt"] == log
+}

@@ -1,0 +1,3 @@
+// The slots that aren't songs, such as idents, adverts and the news.
+
+pub data Break { name: Text }
