@@ -3,7 +3,7 @@
 import ./files { LogFile }
 import ./log { Log }
 import ./search { Library, Offers }
-import ./separation { is_separated, keeps_gap }
+import ./separation { fits, is_separated }
 import ./song { Song }
 
 pub type Notice = done(Text) | failed(Text)
@@ -25,9 +25,9 @@ pub type App {
   claim @slot < @log.slots.size
   claim @choice < @offers.songs.size or (@choice == 0 and not @is_confirming)
 
-  // The list is never out of date: each song in it keeps the gap, in this slot of this log.
+  // The list is never out of date: each song in it fits, in this slot of this log.
   claim every id in @offers.songs {
-    @log.has_song(@slot) and @log.songs.has(id) and keeps_gap(@log.value, @slot, @log.songs.at(id))
+    @log.songs.has(id) and fits(@log.value, @slot, @log.songs.at(id))
   }
 
   // Nor is it ever incomplete: it's the whole library's answer for this slot and what's typed.
@@ -185,7 +185,7 @@ pub fn App.confirm_swap(edit self) {
 
   @is_confirming = false
   var swapped = copy @log.value
-  swapped.swap(@slot, @offers.songs[@choice]) catch _ { panic("an offer keeps the gap") }
+  swapped.swap(@slot, @offers.songs[@choice]) catch _ { panic("an offer fits") }
   file = @file.saved_with(swapped) catch e {
     @notice = :failed(match e {
       :not_saved(reason) => "Not saved: {reason}"

@@ -1,8 +1,8 @@
 // The two text files. A library's lines are `LENGTH | ARTIST | TITLE`, and a log's have `START | `
-// in front of that. A log may also have breaks, as `START | LENGTH | [NAME]`. Both may have blank
-// lines, and comments that begin with #.
+// in front of that. A log may also have breaks, as `START | LENGTH | [NAME] TIMING`. Both may have
+// blank lines, and comments that begin with #.
 import unicode
-import ./breaks { Break }
+import ./breaks { Break, Timing }
 import ./log { Entry, Log }
 import ./song { Song }
 import ./times { TimeOfDay, length_text, time_of_day, time_text }
@@ -27,7 +27,7 @@ fn Problem.message(self) -> Text {
     :control_character => "the line has a control character"
     :not_a_break => "expected ARTIST | TITLE after the length, or a break's [NAME]"
     :blank_name => "the break's name is blank"
-    :bad_timing => "expected nothing after the break's name"
+    :bad_timing => "expected nothing after the break's name, or fixed"
     :not_back_to_back(expected) =>
       "this slot should start at {time_text(expected)}, when the one before it ends"
   }
@@ -74,17 +74,24 @@ fn parse_song(entry: Str) -> Song {
   Song(length, unicode.trim(artist), unicode.trim(title))
 }
 
+fn parse_timing(text: Str) -> Timing {
+  match unicode.words(text) {
+    [] => :plain
+    ["fixed"] => :fixed
+    else => fail Problem.bad_timing
+  }
+}
+
 fn parse_break(entry: Str) -> Entry {
   refuse_control_characters(entry)
 
   (digits, some(field)) = entry.cut('|') else fail Problem.missing_field
   opened = unicode.trim(field).strip_prefix("[") else fail Problem.not_a_break
-  (name, some(timing)) = opened.cut(']') else fail Problem.not_a_break
+  (name, some(words)) = opened.cut(']') else fail Problem.not_a_break
   if unicode.trim(name).is_empty() { fail Problem.blank_name }
-  if not timing.is_empty() { fail Problem.bad_timing }
 
   length = times.parse_length(unicode.trim(digits)) else fail Problem.bad_length
-  :break(Break { name: unicode.trim(name) }, length)
+  :break(Break { name: unicode.trim(name), timing: parse_timing(words) }, length)
 }
 
 // Only the number of fields tells a break from a song, whose artist may be in brackets too.

@@ -107,12 +107,18 @@ fn entry_of(field: Str) -> Entry { parse_slot("00:50:10 | 0:40 | {field}").1 }
 
 test "a line of three fields is a break, with its name in brackets" {
   expect entry_of(each("[Top of hour]", "[ Top of hour\u{a0}]"))
-    == :break(Break { name: "Top of hour" }, 40)
+    == :break(Break { name: "Top of hour", timing: :plain }, 40)
   expect entry_of(each("Link", "[Link", "Link]", "a [Link]")) fails :not_a_break
   expect entry_of(each("[]", "[ ]", "[\u{a0}]")) fails :blank_name
   expect entry_of(each("[Link] fixd", "[Li]nk]")) fails :bad_timing
   expect entry_of("[Li\x1bnk]") fails :control_character
   expect parse_slot("00:50:10 | 0:00 | [Link]") fails :bad_length
+}
+
+test "a break may be fixed" {
+  expect entry_of(each("[News] fixed", "[News]\t fixed", "[News]fixed"))
+    == :break(Break { name: "News", timing: :fixed }, 40)
+  expect entry_of(each("[News] Fixed", "[News] fixed fixed")) fails :bad_timing
 }
 
 test "a line of four fields is a song, whatever brackets it has" {

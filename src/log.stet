@@ -1,7 +1,7 @@
 // The day's log: its slots, their airtimes, and the swap that moves them.
 import idmap { Id, IdMap }
 import ./breaks { Break }
-import ./separation { Opening, is_separated, keeps_gap }
+import ./separation { Opening, fits, is_separated }
 import ./song { Song }
 import ./times { Length, TimeOfDay }
 
@@ -77,6 +77,8 @@ fn Slot.song(self) -> Id<Song>? {
   if @content is :song(id) { id } else { none }
 }
 
+pub fn Slot.is_fixed(self) -> Bool { @content is :break(pause) and pause.timing is :fixed }
+
 // Returns false for a break.
 pub fn Log.has_song(self, at: Size) -> Bool { at < @slots.size and @slots[at].content is :song(_) }
 
@@ -112,10 +114,10 @@ pub fn Log.load_library(edit self, library: [Song]) -> List<Id<Song>> {
 }
 
 // Puts the song in this slot, and moves every later slot by the change in length. Fails with a
-// Refusal if that wouldn't keep the gap.
+// Refusal if that wouldn't keep the gap, or would move a fixed break.
 pub fn Log.swap(edit self, at: Size, song: Id<Song>) {
   require @has_song(at), @songs.has(song)
-  claim succeeds == keeps_gap(old self, at, (old @songs).at(song))
+  claim succeeds == fits(old self, at, (old @songs).at(song))
   claim if succeeds {
     is_separated(self) and @slots[at].content == :song(song)
   } else {
@@ -133,6 +135,11 @@ pub fn Log.swap(edit self, at: Size, song: Id<Song>) {
 
   // The slot keeps its start, and so do those before it.
   claim every earlier in 0..=at { @slots[earlier].start == (old @slots)[earlier].start }
+
+  // No fixed break moves.
+  claim every other, slot in @slots {
+    if slot.is_fixed() { slot.start == (old @slots)[other].start }
+  }
 
   // A song of equal length changes no airtime.
   claim if @song_in(at).length == (old self).song_in(at).length {

@@ -121,6 +121,11 @@ fn summary(app: App) -> Text {
 fn reason_text(log: Log, held: HeldBack) -> Text {
   song = log.songs.at(held.best)
   match held.reason {
+    :moves_fixed(slot, shift) => {
+      :break(pause) = log.slots[slot].content else panic("only a break is fixed")
+      miss = "{length_text(shift.abs())} {if shift > 0 { "late" } else { "early" }}"
+      "{song.title}: {pause.name} at {time_text(log.slots[slot].start)} would be {miss}"
+    }
     :artist_nearby(slot) =>
       "{song.title}: {song.artist} also plays at {time_text(log.slots[slot].start)}"
     :too_short(pair, shortest) =>

@@ -3,7 +3,7 @@ import idmap { Id }
 import unicode
 import extra/fuzzy
 import ./log { Log }
-import ./separation { Opening, Refusal, is_true_reason, keeps_gap }
+import ./separation { Opening, Refusal, fits, is_true_reason }
 import ./song { Song, plain_spelling }
 
 pub type Library { pub readonly ids: List<Id<Song>>, names: List<Text> }
@@ -44,7 +44,7 @@ pub fn Library.matches(self, typed: Str) -> List<Id<Song>> {
   query(typed).best_match_indexes(@names, @names.size).map(index => @ids[index])
 }
 
-// The matches that would break the gap: how many there are, and the best one with its reason.
+// The matches that can't go in the slot: how many there are, and the best one with its reason.
 pub data HeldBack { count: Size, best: Id<Song>, reason: Refusal }
 
 pub data Offers { songs: List<Id<Song>>, held_back: HeldBack? }
@@ -54,28 +54,23 @@ pub spec fn can_replace(log: Log, at: Size, id: Id<Song>) -> Bool {
   log.has_song(at)
     and log.songs.get(id) is some(song)
     and not song.is_same_track(log.song_in(at))
-    and keeps_gap(log, at, song)
+    and fits(log, at, song)
 }
 
 spec fn is_held_back(log: Log, at: Size, id: Id<Song>) -> Bool {
   log.has_song(at)
     and log.songs.get(id) is some(song)
     and not song.is_same_track(log.song_in(at))
-    and not keeps_gap(log, at, song)
+    and not fits(log, at, song)
 }
 
-// A song is offered if it keeps the gap, and isn't the one that's being replaced.
+// A song is offered if it fits, and isn't the one that's being replaced.
 pub fn Offers.new(log: Log, at: Size, matches: [Id<Song>]) -> Offers {
   require at < log.slots.size
-  claim every id in result.songs {
-    log.has_song(at) and log.songs.has(id) and keeps_gap(log, at, log.songs.at(id))
-  }
-
+  claim every id in result.songs { log.songs.has(id) and fits(log, at, log.songs.at(id)) }
   claim every id in matches {
     song = log.songs.at(id)
-    if log.has_song(at) and keeps_gap(log, at, song) and not song.is_same_track(log.song_in(at)) {
-      result.songs.has(id)
-    }
+    if fits(log, at, song) and not song.is_same_track(log.song_in(at)) { result.songs.has(id) }
   }
 
   // Nothing else is offered, and the offers keep their ranking.

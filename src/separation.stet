@@ -1,10 +1,12 @@
-// Artist separation: which songs can go in a slot and leave every artist's plays the gap apart.
+// Which songs can go in a slot: those that leave every artist's plays the gap apart, and move no
+// fixed break.
 //
 // A swap moves all the later slots together. So it changes the rest between two plays only if they
 // are on either side of the slot, and the new song's own neighbors stay as near as they were,
 // however long it is. That lets one pass over the log answer for every song in the library.
 import ./log { Log }
 import ./song { Song }
+import ./times { Length }
 
 // The rule itself. The gap runs from the end of one play to the start of the next.
 pub spec fn is_separated(log: Log) -> Bool {
@@ -31,6 +33,17 @@ pub spec fn keeps_gap(log: Log, at: Size, song: Song) -> Bool {
       }
     }
   }
+}
+
+spec fn moves_fixed_break(log: Log, at: Size, change: Int) -> Bool {
+  any later in at + 1..log.slots.size { log.slots[later].is_fixed() and change != 0 }
+}
+
+// All that a swap asks of a song.
+pub spec fn fits(log: Log, at: Size, song: Song) -> Bool {
+  log.has_song(at)
+    and keeps_gap(log, at, song)
+    and not moves_fixed_break(log, at, song.length - log.slots[at].length)
 }
 
 // A break has no artist.
@@ -60,6 +73,8 @@ pub data Pair { earlier: Size, later: Size }
 pub type Refusal =
   // This pair is too close already, and no song in the slot would change that.
   | clash_elsewhere(Pair)
+  // The next fixed break would start this much later, or earlier if it's negative.
+  | moves_fixed(slot: Size, shift: Int)
   // The song's artist also has this slot, which is too near.
   | artist_nearby(slot: Size)
   // The song would leave this pair too close, as would any that's shorter than `shortest`.
@@ -72,6 +87,8 @@ pub spec fn is_true_reason(reason: Refusal, log: Log, at: Size, song: Song) -> B
   match reason {
     :clash_elsewhere(pair) =>
       are_too_close(log, pair.earlier, pair.later) and (pair.later < at or at < pair.earlier)
+    :moves_fixed(slot, shift) =>
+      is_next_fixed(log, at, slot) and shift == song.length - log.slots[at].length and shift != 0
     :artist_nearby(slot) => log.has_song(slot)
       and slot != at
       and log.song_in(slot).artist_key == song.artist_key
@@ -84,9 +101,18 @@ pub spec fn is_true_reason(reason: Refusal, log: Log, at: Size, song: Song) -> B
   }
 }
 
+spec fn is_next_fixed(log: Log, at: Size, slot: Size) -> Bool {
+  at < slot < log.slots.size
+    and log.slots[slot].is_fixed()
+    and every between in at + 1..slot { not log.slots[between].is_fixed() }
+}
+
 // What the rest of the log asks of the song in one slot.
 pub type Opening {
+  // The length of the song that's there now.
+  length: Length,
   clash: Pair?,
+  next_fixed: Size?,
   // The artists that play within the gap of the slot, each with a slot that it has there.
   nearby: Map<Text, Size>,
   // Of the pairs that the slot lies between, the one that needs the longest song, and that length.
@@ -95,7 +121,7 @@ pub type Opening {
 
 pub fn Opening.new(log: Log, at: Size) -> Opening {
   require log.has_song(at)
-  claim every song: Song { (result.refusal(song) is none) == keeps_gap(log, at, song) }
+  claim every song: Song { (result.refusal(song) is none) == fits(log, at, song) }
   claim every song: Song {
     if result.refusal(song) is some(reason) { is_true_reason(reason, log, at, song) }
   }
@@ -105,7 +131,9 @@ pub fn Opening.new(log: Log, at: Size) -> Opening {
   clash = pairs.first_where(pair => not pair.spans(at) and shortfall(log, pair) > 0)
   tightest = pairs.filter(pair => pair.spans(at)).max_by(pair => shortfall(log, pair))
   Opening {
+    length: log.slots[at].length,
     clash,
+    next_fixed: next_fixed(log, at),
     nearby: nearby_artists(log, at),
     tightest: tightest.map(pair => (pair, log.song_in(at).length + shortfall(log, pair))),
   }
@@ -126,9 +154,20 @@ proof fn in_order(log: Log, count: Int) {
 // Returns why the song can't go in the slot, or none if it can.
 pub fn Opening.refusal(self, song: Song) -> Refusal? {
   if @clash is some(pair) { return :clash_elsewhere(pair) }
+
+  change = Int(song.length) - @length
+  if @next_fixed is some(slot) and change != 0 { return :moves_fixed(slot, change) }
   if @nearby.get(song.artist_key) is some(slot) { return :artist_nearby(slot) }
   if @tightest is some((pair, shortest)) and song.length < shortest {
     return :too_short(pair, shortest)
+  }
+
+  none
+}
+
+fn next_fixed(log: Log, at: Size) -> Size? {
+  for later in at + 1..log.slots.size {
+    if log.slots[later].is_fixed() { return later }
   }
 
   none

@@ -95,7 +95,7 @@ fn slot_cell(log: Log, at: Size, column: Size) {
     2 => ui.label(length_text(slot.length), align: :right)
     3 if separation.has_clash(log, at) => ui.label("! {artist_or_break(log, at)}", style: alarm)
     3 => ui.label(artist_or_break(log, at))
-    else => ui.label(if log.has_song(at) { log.song_in(at).title[..] } else { "" })
+    else => ui.label(title_or_timing(log, at))
   }
 }
 
@@ -103,6 +103,13 @@ fn artist_or_break(log: Log, at: Size) -> Text {
   match log.slots[at].content {
     :song(_) => log.song_in(at).artist
     :break(pause) => "[{pause.name}]"
+  }
+}
+
+fn title_or_timing(log: Log, at: Size) -> Text {
+  match log.slots[at].content {
+    :song(_) => log.song_in(at).title
+    :break(pause) => pause.timing.words()
   }
 }
 

@@ -503,3 +503,15 @@ test "a break can't be swapped, even if the log opens on it" {
   expect screen.contains("A break can't be swapped") and not screen.contains("held back")
   expect desk.offered().is_empty() and Fs.files["log.txt"] == log
 }
+
+test "a song that would move a fixed break is held back, and the next such break is named" {
+  Fs.files["log.txt"] = copy ident_log.replace("[Ident]", "[News] fixed").bytes
+  var desk = Desk(gap: 0)
+  expect desk.press("").contains("22:55:00 0:10 [News] fixed")
+  expect desk.press("pink").contains("1 held back. Pink Moon: News at 22:55:00 would be 1:12 late")
+  expect desk.press("\t{down}{down}harvest").contains("News at 22:59:10 would be 1:01 early")
+  expect desk.press("\x15").contains("3 held back") and desk.offered() == ["Marquee Moon"]
+
+  // Nothing is fixed after the last slot.
+  expect desk.press("\t{down}{down}pink\ry").contains("Saved: Pink Moon replaces Sunflower")
+}
