@@ -37,6 +37,22 @@ pub const swapped_text = """
   00:00:12 | 3:00 | Nina Simone | Lilac Wine
   """
 
+// Two fills lead up to the news. Together they can shrink by 1:20, or grow by as much.
+pub const news_log = """
+  00:40:00 | 3:00 | Wire | Mannequin
+  00:43:00 | 4:00 | Can | Spoon
+  00:47:00 | 0:10 | [Ident]
+  00:47:10 | 3:00 | Low | Words
+  00:50:10 | 0:40 | [Link] fill 0:20 to 1:00
+  00:50:50 | 4:00 | Sade | Cherish
+  00:54:50 | 0:10 | [Ident]
+  00:55:00 | 3:30 | Toto | Africa
+  00:58:30 | 1:30 | [Bed] fill 0:30 to 2:30
+  01:00:00 | 3:00 | [News] fixed
+  01:03:00 | 3:00 | Low | Sunflower
+  01:06:00 | 4:00 | Moby | Porcelain
+  """
+
 pub fn disk() -> FakeDisk {
   var station = FakeDisk.new()
   station.files["log.txt"] = copy log_text.bytes

@@ -5,7 +5,7 @@ import unicode
 import ./breaks { Break, Timing }
 import ./log { Entry, Log }
 import ./song { Song }
-import ./times { TimeOfDay, length_text, time_of_day, time_text }
+import ./times { Length, TimeOfDay, length_text, time_of_day, time_text }
 
 pub type Problem =
   | missing_field
@@ -15,6 +15,8 @@ pub type Problem =
   | not_a_break
   | blank_name
   | bad_timing
+  | bad_limit
+  | outside_limits
   | not_back_to_back(expected: TimeOfDay)
 
 pub type Error = bad_line(number: Int, Problem) | no_slots
@@ -27,7 +29,9 @@ fn Problem.message(self) -> Text {
     :control_character => "the line has a control character"
     :not_a_break => "expected ARTIST | TITLE after the length, or a break's [NAME]"
     :blank_name => "the break's name is blank"
-    :bad_timing => "expected nothing after the break's name, or fixed"
+    :bad_timing => "expected nothing after the break's name, or fixed, or fill 0:30 to 2:30"
+    :bad_limit => "expected each of the fill's limits to be a length, above nothing and under a day"
+    :outside_limits => "the fill's length should be from its first limit up to its second"
     :not_back_to_back(expected) =>
       "this slot should start at {time_text(expected)}, when the one before it ends"
   }
@@ -74,10 +78,13 @@ fn parse_song(entry: Str) -> Song {
   Song(length, unicode.trim(artist), unicode.trim(title))
 }
 
+fn parse_limit(text: Str) -> Length { times.parse_length(text) else fail Problem.bad_limit }
+
 fn parse_timing(text: Str) -> Timing {
   match unicode.words(text) {
     [] => :plain
     ["fixed"] => :fixed
+    ["fill", shortest, "to", longest] => :fill(parse_limit(shortest), parse_limit(longest))
     else => fail Problem.bad_timing
   }
 }
@@ -91,7 +98,9 @@ fn parse_break(entry: Str) -> Entry {
   if unicode.trim(name).is_empty() { fail Problem.blank_name }
 
   length = times.parse_length(unicode.trim(digits)) else fail Problem.bad_length
-  :break(Break { name: unicode.trim(name), timing: parse_timing(words) }, length)
+  timing = parse_timing(words)
+  if not timing.allows(length) { fail Problem.outside_limits }
+  :break(Break { name: unicode.trim(name), timing }, length)
 }
 
 // Only the number of fields tells a break from a song, whose artist may be in brackets too.

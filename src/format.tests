@@ -1,3 +1,5 @@
+import ./fixtures { news_log }
+
 const overnight = """
   # Friday night
   23:55:00 | 3:00 | Nina Simone | Sinnerman
@@ -72,7 +74,7 @@ test "any library song that's swapped in reads back the same" (
 }
 
 test "a damaged log is refused, or else kept as it is" (position: u16, byte: u8) {
-  var bytes = copy overnight.bytes
+  var bytes = copy each(overnight, news_log).bytes
   bytes[Int(position) % bytes.size] = byte
   text = bytes.utf8_lossy()
   log = parse_log(text, 0) catch _ { return }
@@ -119,6 +121,30 @@ test "a break may be fixed" {
   expect entry_of(each("[News] fixed", "[News]\t fixed", "[News]fixed"))
     == :break(Break { name: "News", timing: :fixed }, 40)
   expect entry_of(each("[News] Fixed", "[News] fixed fixed")) fails :bad_timing
+}
+
+test "a fill has two limits, and its length is within them, ends included" {
+  (limits, timing) = each(
+    ("0:20 to 1:00", Timing.fill(20, 60)),
+    (" 0:40\tto  0:40", Timing.fill(40, 40)),
+    ("0:01 to 23:59:59", Timing.fill(1, 86_399)),
+  )
+  expect entry_of("[Link] fill {limits}") == :break(Break { name: "Link", timing }, 40)
+}
+
+test "a fill that's written in any other way is refused" {
+  (limits, problem) = each(
+    ("0:41 to 1:00", Problem.outside_limits),
+    ("0:20 to 0:39", Problem.outside_limits),
+    ("1:00 to 0:20", Problem.outside_limits),
+    ("0:00 to 1:00", Problem.bad_limit),
+    ("0:20 to 24:00:00", Problem.bad_limit),
+    ("20 to 60", Problem.bad_limit),
+    ("", Problem.bad_timing),
+    ("0:20 - 1:00", Problem.bad_timing),
+    ("0:20 to 1:00 fixed", Problem.bad_timing),
+  )
+  expect entry_of("[Link] fill {limits}") fails found and found == problem
 }
 
 test "a line of four fields is a song, whatever brackets it has" {

@@ -33,6 +33,13 @@ pub type Log {
     if slot.content is :song(id) { @songs.has(id) and @songs.at(id).length == slot.length }
   }
 
+  // A fill is within its limits.
+  claim every slot in @slots {
+    if slot.content is :break(pause) and pause.timing is :fill(shortest, longest) {
+      shortest <= slot.length <= longest
+    }
+  }
+
   // Each slot starts exactly when the one before it ends.
   claim every at in 1..@slots.size {
     @slots[at].start == @slots[at - 1].start + @slots[at - 1].length
@@ -44,6 +51,10 @@ pub type Log {
 
 // Returns a log that plays these entries one after another.
 pub fn Log.new(gap: Size, first_start: TimeOfDay, entries: [Entry]) -> Log {
+  require every entry in entries {
+    if entry is :break(pause, length) { pause.timing.allows(length) }
+  }
+
   claim result.gap == gap and result.slots.size == entries.size
   claim every at, entry in entries {
     slot = result.slots[at]

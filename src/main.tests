@@ -48,6 +48,20 @@ test "a mistake in the log is reported with its line" {
   ]
 }
 
+test "a break that's written wrongly is reported with its line, and what's wrong" {
+  run_as_written()
+  (field, problem) = each(
+    ("[Link] fill 0:41 to 1:00", "the fill's length should be"),
+    ("[Link] fill 0:00 to 1:00", "expected each of the fill's limits"),
+    ("[Link] fill 0:20 to 1:00 fixed", "expected nothing after the break's name, or"),
+    ("[Link] fixd", "expected nothing after the break's name, or"),
+    ("[ ]", "the break's name is blank"),
+    ("Link", "expected ARTIST | TITLE after the length, or a break's [NAME]"),
+  )
+  Fs.files["log.txt"] = copy fixtures.news_log.replace("[Link] fill 0:20 to 1:00", field).bytes
+  expect main() == 1 and Log.lines[0].starts_with("songswap: log.txt: line 5: {problem}")
+}
+
 test "a file that's missing is named, and isn't taken as empty" {
   run_as_written()
   name = each("log.txt", "library.txt")

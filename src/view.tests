@@ -515,3 +515,15 @@ test "a song that would move a fixed break is held back, and the next such break
   // Nothing is fixed after the last slot.
   expect desk.press("\t{down}{down}pink\ry").contains("Saved: Pink Moon replaces Sunflower")
 }
+
+test "a fill's row has its limits, and a song in brackets can be swapped" {
+  Fs.files["log.txt"] = copy fixtures.news_log
+    .replace("fill 0:20 to 1:00", "fill 0:40 to 0:40")
+    .replace("Sade | Cherish", "[dunkelbunt] | Cinnamon Girl").bytes
+
+  var desk = Desk(gap: 300, size: (80, 40))
+  screen = desk.press("{down.repeat(5)}marquee\ry")
+  expect screen.contains("00:50:10 0:40 [Link] fill 0:40 to 0:40")
+  expect screen.contains("00:58:30 1:30 [Bed] fill 0:30 to 2:30")
+  expect screen.contains("Saved: Marquee Moon replaces Cinnamon Girl")
+}
