@@ -53,6 +53,17 @@ pub const news_log = """
   01:06:00 | 4:00 | Moby | Porcelain
   """
 
+pub const news_library = """
+  4:15 | Yes | Roundabout
+  4:50 | Blur | Tender
+  5:20 | Pulp | Sunrise
+  5:21 | Muse | Bliss
+  2:40 | Ash | Goldfinger
+  2:39 | Beck | Loser
+  3:30 | Air | Remember
+  4:30 | Toto | Rosanna
+  """
+
 pub fn disk() -> FakeDisk {
   var station = FakeDisk.new()
   station.files["log.txt"] = copy log_text.bytes

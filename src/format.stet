@@ -155,12 +155,23 @@ pub fn rewrite_log(text: Str, log: Log) -> Text {
 
 fn rewrite_slot(entry: Str, log: Log, at: Size) -> Text {
   (old_start, old_play) = parse_slot(entry) catch _ { panic("the log was read from this text") }
-  start = log.slots[at].start
+  slot = log.slots[at]
   if old_play is :song(old_song) and log.song_in(at) != old_song {
     song = log.song_in(at)
-    return "{time_text(start)} | {length_text(song.length)} | {song.artist} | {song.title}"
+    return "{time_text(slot.start)} | {length_text(song.length)} | {song.artist} | {song.title}"
   }
 
-  if time_of_day(start) == old_start { return entry }
-  "{time_text(start)}{entry.trim_prefix(unicode.trim(entry.cut('|').0))}"
+  var fields = entry.split('|').map(field => "{field}")
+  if time_of_day(slot.start) != old_start {
+    fields[0] = with_value(fields[0], time_text(slot.start))
+  }
+
+  if slot.length != old_play.length() {
+    fields[1] = with_value(fields[1], length_text(slot.length))
+  }
+
+  fields.join("|")
 }
+
+// Returns the field with another value, and the same spaces around it.
+fn with_value(field: Str, value: Str) -> Text { field.replace(unicode.trim(field), value) }

@@ -1,6 +1,7 @@
 // The day's log: its slots, their airtimes, and the swap that moves them.
 import idmap { Id, IdMap }
 import ./breaks { Break }
+import ./fills { length_after, shift_of, slack_of }
 import ./separation { Opening, fits, is_separated }
 import ./song { Song }
 import ./times { Length, TimeOfDay }
@@ -124,8 +125,9 @@ pub fn Log.load_library(edit self, library: [Song]) -> List<Id<Song>> {
   ids
 }
 
-// Puts the song in this slot, and moves every later slot by the change in length. Fails with a
-// Refusal if that wouldn't keep the gap, or would move a fixed break.
+// Puts the song in this slot. The later fills take up the change in length, and what's left of it
+// moves the slots that follow. Fails with a Refusal if that wouldn't keep the gap, or would move a
+// fixed break.
 pub fn Log.swap(edit self, at: Size, song: Id<Song>) {
   require @has_song(at), @songs.has(song)
   claim succeeds == fits(old self, at, (old @songs).at(song))
@@ -144,8 +146,15 @@ pub fn Log.swap(edit self, at: Size, song: Id<Song>) {
       and slot.planned_end == was.planned_end
   }
 
-  // The slot keeps its start, and so do those before it.
+  // The slot keeps its start, and so do those before it, which therefore keep their lengths too.
   claim every earlier in 0..=at { @slots[earlier].start == (old @slots)[earlier].start }
+
+  // Each later fill, nearest first, takes up as much of the change as it can.
+  claim every later in at + 1..@slots.size {
+    was = (old @slots)[later]
+    moved = shift_of(old self, at, @slots[at].length - (old @slots)[at].length, later)
+    @slots[later].start == was.start + moved and @slots[later].length == length_after(was, moved)
+  }
 
   // No fixed break moves.
   claim every other, slot in @slots {
@@ -157,17 +166,27 @@ pub fn Log.swap(edit self, at: Size, song: Id<Song>) {
     every other, slot in @slots { slot.start == (old @slots)[other].start }
   }
 
-  // The end of the slot's hour drifts by the change in length.
-  claim @hour_of(at).drift - (old self).hour_of(at).drift
-    == @song_in(at).length - (old self).song_in(at).length
+  // The end of the slot's hour drifts by what the hour's fills leave of the change in length.
+  claim @hour_of(at).drift - (old self).hour_of(at).drift == shift_of(
+    old self,
+    at,
+    @slots[at].length - (old @slots)[at].length,
+    (old self).last_of_hour(at) + 1,
+  )
 
   if Opening(self, at).refusal(@songs.at(song)) is some(refusal) { fail refusal }
 
   length = @songs.at(song).length
-  shift = Int(length) - @slots[at].length
+  var shift = Int(length) - @slots[at].length
   @slots[at].content = :song(song)
   @slots[at].length = length
-  for later in at + 1..@slots.size { @slots[later].start += shift }
+  for later in at + 1..@slots.size {
+    edit slot = @slots[later]
+    left = slack_of(slot).left_of(shift)
+    slot.start += shift
+    slot.length = slot.length + left - shift
+    shift = left
+  }
 }
 
 // `drift` is how much later than planned the hour ends, and is negative if it ends early.

@@ -130,6 +130,8 @@ fn reason_text(log: Log, held: HeldBack) -> Text {
       "{song.title}: {song.artist} also plays at {time_text(log.slots[slot].start)}"
     :too_short(pair, shortest) =>
       "{song.title}: under {length_text(shortest)} puts {log.song_in(pair.later).artist} too close"
+    :too_long(pair, longest) =>
+      "{song.title}: over {length_text(longest)} puts {log.song_in(pair.later).artist} too close"
     :clash_elsewhere(pair) => {
       starts = [pair.earlier, pair.later].map(slot => time_text(log.slots[slot].start))
       "{log.song_in(pair.later).artist} is too close already, at {starts.join(" and ")}"

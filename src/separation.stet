@@ -1,9 +1,11 @@
 // Which songs can go in a slot: those that leave every artist's plays the gap apart, and move no
 // fixed break.
 //
-// A swap moves all the later slots together. So it changes the rest between two plays only if they
-// are on either side of the slot, and the new song's own neighbors stay as near as they were,
-// however long it is. That lets one pass over the log answer for every song in the library.
+// The longer the song, the more rest it gives two plays on either side of it, and the less it gives
+// two later plays that have a fill between them. So each pair of plays allows one range of lengths,
+// and so does the next fixed break. That lets one pass over the log answer for every song in the
+// library.
+import ./fills { Slack, shift_of, slack_after }
 import ./log { Log }
 import ./song { Song }
 import ./times { Length }
@@ -26,24 +28,25 @@ pub spec fn keeps_gap(log: Log, at: Size, song: Song) -> Bool {
       if log.has_song(earlier) and log.has_song(later) {
         first = if earlier == at { song } else { log.song_in(earlier) }
         second = if later == at { song } else { log.song_in(later) }
-        shift = song.length - log.song_in(at).length
-        end = log.slots[earlier].start + (if earlier > at { shift } else { 0 }) + first.length
-        start = log.slots[later].start + (if later > at { shift } else { 0 })
-        if first.artist_key == second.artist_key { start - end >= log.gap }
+        if first.artist_key == second.artist_key {
+          rest_after(log, at, song.length, earlier, later) >= log.gap
+        }
       }
     }
   }
 }
 
-spec fn moves_fixed_break(log: Log, at: Size, change: Int) -> Bool {
-  any later in at + 1..log.slots.size { log.slots[later].is_fixed() and change != 0 }
+spec fn moves_fixed_break(log: Log, at: Size, length: Int) -> Bool {
+  require at < log.slots.size
+
+  any other in 0..log.slots.size {
+    log.slots[other].is_fixed() and shift_of(log, at, length - log.slots[at].length, other) != 0
+  }
 }
 
 // All that a swap asks of a song.
 pub spec fn fits(log: Log, at: Size, song: Song) -> Bool {
-  log.has_song(at)
-    and keeps_gap(log, at, song)
-    and not moves_fixed_break(log, at, song.length - log.slots[at].length)
+  log.has_song(at) and keeps_gap(log, at, song) and not moves_fixed_break(log, at, song.length)
 }
 
 // A break has no artist.
@@ -60,6 +63,16 @@ spec fn rest_between(log: Log, earlier: Size, later: Size) -> Int {
   log.slots[later].start - (log.slots[earlier].start + log.slots[earlier].length)
 }
 
+// The same, once slot `at` has a song of this length. A slot's end moves with the next one's start.
+spec fn rest_after(log: Log, at: Size, length: Int, earlier: Size, later: Size) -> Int {
+  require at < log.slots.size, earlier < later < log.slots.size
+
+  change = length - log.slots[at].length
+  rest_between(log, earlier, later)
+    + shift_of(log, at, change, later)
+    - shift_of(log, at, change, earlier + 1)
+}
+
 // These two slots break the rule.
 spec fn are_too_close(log: Log, earlier: Size, later: Size) -> Bool {
   earlier < later < log.slots.size
@@ -71,34 +84,52 @@ spec fn are_too_close(log: Log, earlier: Size, later: Size) -> Bool {
 pub data Pair { earlier: Size, later: Size }
 
 pub type Refusal =
-  // This pair is too close already, and no song in the slot would change that.
+  // This pair is too close already, and no song could mend that without moving a fixed break.
   | clash_elsewhere(Pair)
   // The next fixed break would start this much later, or earlier if it's negative.
   | moves_fixed(slot: Size, shift: Int)
-  // The song's artist also has this slot, which is too near.
+  // The song's artist also has this slot, which would be too near.
   | artist_nearby(slot: Size)
   // The song would leave this pair too close, as would any that's shorter than `shortest`.
   | too_short(Pair, shortest: Int)
+  // The same, for any song that's longer than `longest`.
+  | too_long(Pair, longest: Int)
 
 // What the reason tells the producer is so, for this song in this slot.
 pub spec fn is_true_reason(reason: Refusal, log: Log, at: Size, song: Song) -> Bool {
   require log.has_song(at)
 
   match reason {
-    :clash_elsewhere(pair) =>
-      are_too_close(log, pair.earlier, pair.later) and (pair.later < at or at < pair.earlier)
-    :moves_fixed(slot, shift) =>
-      is_next_fixed(log, at, slot) and shift == song.length - log.slots[at].length and shift != 0
+    :clash_elsewhere(pair) => is_repeat(log, at, pair.earlier, pair.later)
+      and are_too_close(log, pair.earlier, pair.later)
+      and every length: Size {
+        length == 0
+          or rest_after(log, at, length, pair.earlier, pair.later) < log.gap
+          or moves_fixed_break(log, at, length)
+      }
+    :moves_fixed(slot, shift) => is_next_fixed(log, at, slot)
+      and shift == shift_of(log, at, song.length - log.slots[at].length, slot)
+      and shift != 0
     :artist_nearby(slot) => log.has_song(slot)
       and slot != at
       and log.song_in(slot).artist_key == song.artist_key
-      and rest_between(log, min(slot, at), max(slot, at)) < log.gap
-    // A song of the shortest length leaves the pair exactly the gap apart.
-    :too_short(pair, shortest) => pair.earlier < at < pair.later < log.slots.size
-      and have_one_artist(log, pair.earlier, pair.later)
-      and rest_between(log, pair.earlier, pair.later) + shortest - log.song_in(at).length == log.gap
-      and song.length < shortest
+      and rest_after(log, at, song.length, min(slot, at), max(slot, at)) < log.gap
+    :too_short(pair, shortest) => song.length < shortest
+      and pair.earlier < at < pair.later
+      and is_limit(log, at, pair, shortest, song)
+    :too_long(pair, longest) =>
+      0 < longest < song.length and at < pair.earlier and is_limit(log, at, pair, longest, song)
   }
+}
+
+// The song leaves the pair too close, and one of length `limit` would leave it exactly the gap
+// apart.
+spec fn is_limit(log: Log, at: Size, pair: Pair, limit: Int, song: Song) -> Bool {
+  require at < log.slots.size
+
+  is_repeat(log, at, pair.earlier, pair.later)
+    and rest_after(log, at, song.length, pair.earlier, pair.later) < log.gap
+    and rest_after(log, at, limit, pair.earlier, pair.later) == log.gap
 }
 
 spec fn is_next_fixed(log: Log, at: Size, slot: Size) -> Bool {
@@ -107,16 +138,28 @@ spec fn is_next_fixed(log: Log, at: Size, slot: Size) -> Bool {
     and every between in at + 1..slot { not log.slots[between].is_fixed() }
 }
 
+const no_limit = Int.max_value()
+
+// A range of lengths, ends included.
+data Lengths { shortest: Int = 1, longest: Int = no_limit }
+
+fn Lengths.overlaps(self, other: Lengths) -> Bool {
+  max(@shortest, other.shortest) <= min(@longest, other.longest)
+}
+
 // What the rest of the log asks of the song in one slot.
 pub type Opening {
   // The length of the song that's there now.
   length: Length,
   clash: Pair?,
-  next_fixed: Size?,
-  // The artists that play within the gap of the slot, each with a slot that it has there.
-  nearby: Map<Text, Size>,
-  // Of the pairs that the slot lies between, the one that needs the longest song, and that length.
-  tightest: (Pair, Int)?,
+  // The next fixed break, and the slack of the fills before it.
+  next_fixed: (Size, Slack)?,
+  // The artists that could play within the gap of the slot. Each has the slot that allows it the
+  // least time here, and that length.
+  nearby: Map<Text, (Size, Int)>,
+  // The pair that needs the longest song, and the one that needs the shortest, with those lengths.
+  floor: (Pair, Int)?,
+  ceiling: (Pair, Int)?,
 }
 
 pub fn Opening.new(log: Log, at: Size) -> Opening {
@@ -127,15 +170,25 @@ pub fn Opening.new(log: Log, at: Size) -> Opening {
   }
 
   proof in_order(log, log.slots.size)
-  pairs = repeats(log, at)
-  clash = pairs.first_where(pair => not pair.spans(at) and shortfall(log, pair) > 0)
-  tightest = pairs.filter(pair => pair.spans(at)).max_by(pair => shortfall(log, pair))
+  length = log.slots[at].length
+  slack = slack_after(log, at)
+  fixed = next_fixed(log, at).map(slot => (slot, slack[slot]))
+  on_time = match fixed {
+    some((_, fills)) => Lengths {
+      shortest: max(length - fills.grow, 1),
+      longest: length + fills.shrink,
+    }
+    none => Lengths {}
+  }
+
+  needs = repeats(log, at).map(pair => (pair, lengths_for(log, at, slack, pair)))
   Opening {
-    length: log.slots[at].length,
-    clash,
-    next_fixed: next_fixed(log, at),
-    nearby: nearby_artists(log, at),
-    tightest: tightest.map(pair => (pair, log.song_in(at).length + shortfall(log, pair))),
+    length,
+    clash: needs.first_where(need => not need.1.overlaps(on_time)).map(need => need.0),
+    next_fixed: fixed,
+    nearby: nearby_artists(log, at, slack),
+    floor: needs.max_by(need => need.1.shortest).map(need => (need.0, need.1.shortest)),
+    ceiling: needs.min_by(need => need.1.longest).map(need => (need.0, need.1.longest)),
   }
 }
 
@@ -155,13 +208,20 @@ proof fn in_order(log: Log, count: Int) {
 pub fn Opening.refusal(self, song: Song) -> Refusal? {
   if @clash is some(pair) { return :clash_elsewhere(pair) }
 
-  change = Int(song.length) - @length
-  if @next_fixed is some(slot) and change != 0 { return :moves_fixed(slot, change) }
-  if @nearby.get(song.artist_key) is some(slot) { return :artist_nearby(slot) }
-  if @tightest is some((pair, shortest)) and song.length < shortest {
+  if @next_fixed is some((slot, fills)) {
+    shift = fills.left_of(Int(song.length) - @length)
+    if shift != 0 { return :moves_fixed(slot, shift) }
+  }
+
+  if @nearby.get(song.artist_key) is some((slot, longest)) and song.length > longest {
+    return :artist_nearby(slot)
+  }
+
+  if @floor is some((pair, shortest)) and song.length < shortest {
     return :too_short(pair, shortest)
   }
 
+  if @ceiling is some((pair, longest)) and song.length > longest { return :too_long(pair, longest) }
   none
 }
 
@@ -178,6 +238,30 @@ fn Pair.spans(self, at: Size) -> Bool { @earlier < at < @later }
 // Returns how much more rest the pair needs, which is 0 or less if it has enough.
 fn shortfall(log: Log, pair: Pair) -> Int {
   log.gap - (log.slots[pair.later].start - log.end_of(pair.earlier))
+}
+
+// Returns the lengths of a song in slot `at` that would leave the pair the gap apart.
+fn lengths_for(log: Log, at: Size, slack: [Slack], pair: Pair) -> Lengths {
+  length = log.slots[at].length
+  missing = shortfall(log, pair)
+  first = slack[pair.earlier]
+  second = slack[pair.later]
+
+  // The later play moves only once the fills before it have taken up all that they can.
+  if pair.spans(at) {
+    return Lengths {
+      shortest: length + missing + (if missing > 0 { second.shrink } else { -second.grow }),
+    }
+  }
+
+  // Any other pair's rest changes only with the fills inside it, which come after the nearer ones.
+  if missing > 0 {
+    can_mend = missing <= second.grow - first.grow
+    Lengths { longest: if can_mend { length - missing - first.grow } else { 0 } }
+  } else {
+    can_break = -missing < second.shrink - first.shrink
+    Lengths { longest: if can_break { length - missing + first.shrink } else { no_limit } }
+  }
 }
 
 spec fn is_repeat(log: Log, at: Size, earlier: Int, later: Int) -> Bool {
@@ -224,19 +308,19 @@ fn repeats(log: Log, at: Size) -> List<Pair> {
   pairs
 }
 
-fn nearby_artists(log: Log, at: Size) -> Map<Text, Size> {
+fn nearby_artists(log: Log, at: Size, slack: [Slack]) -> Map<Text, (Size, Int)> {
   require at < log.slots.size
-  claim every key, slot in result {
-    slot < log.slots.size and is_near(log, at, slot) and log.song_in(slot).artist_key == key
-  }
 
-  claim every slot in 0..log.slots.size {
-    if is_near(log, at, slot) { result.has(log.song_in(slot).artist_key) }
-  }
-
-  var nearby = Map<Text, Size>()
+  var nearby = Map<Text, (Size, Int)>()
   for other in 0..log.slots.size {
-    if is_near(log, at, other) { nearby[log.song_in(other).artist_key] = other }
+    if other == at or not log.has_song(other) { continue }
+    longest =
+      lengths_for(log, at, slack, Pair { earlier: min(at, other), later: max(at, other) }).longest
+    if longest == no_limit { continue }
+
+    artist = log.song_in(other).artist_key
+    if nearby.get(artist) is some((_, known)) and known < longest { continue }
+    nearby[artist] = (other, longest)
   }
 
   nearby
