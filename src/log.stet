@@ -1,7 +1,7 @@
 // The day's log: its slots, their airtimes, and the swap that moves them.
 import idmap { Id, IdMap }
 import ./breaks { Break }
-import ./fills { length_after, shift_of, slack_of }
+import ./fills { length_after, shift_of, slack_after, slack_of }
 import ./separation { Opening, fits, is_separated }
 import ./song { Song }
 import ./times { Length, TimeOfDay }
@@ -174,6 +174,15 @@ pub fn Log.swap(edit self, at: Size, song: Id<Song>) {
     (old self).last_of_hour(at) + 1,
   )
 
+  // The preview was right. The log's end has moved by the song's change and the fills' together.
+  claim if succeeds {
+    preview = (old self).preview(at, @slots[at].length)
+    last = @slots.size - 1
+    @hour_of(at) == preview.hour
+      and @end_of(last) - (old self).end_of(last)
+        == @slots[at].length - (old @slots)[at].length + preview.fills_growth
+  }
+
   if Opening(self, at).refusal(@songs.at(song)) is some(refusal) { fail refusal }
 
   length = @songs.at(song).length
@@ -224,6 +233,23 @@ pub fn Log.hour_of(self, at: Size) -> Hour {
   last = @last_of_hour(at)
   end = @end_of(last)
   Hour { top: @slots[at].top_of_hour(), end, drift: end - @slots[last].planned_end }
+}
+
+// What a swap would do: the slot's hour as it would then be, and how much longer all the fills
+// would get, which is negative if they'd shrink.
+pub data Preview { hour: Hour, fills_growth: Int }
+
+pub fn Log.preview(self, at: Size, length: Length) -> Preview {
+  require @has_song(at)
+
+  change = Int(length) - @slots[at].length
+  slack = slack_after(self, at)
+  hour = @hour_of(at)
+  shift = slack[@last_of_hour(at) + 1].left_of(change)
+  Preview {
+    hour: Hour { ..hour, end: hour.end + shift, drift: hour.drift + shift },
+    fills_growth: slack[@slots.size].left_of(change) - change,
+  }
 }
 
 // Among the first `count` slots, each was planned to start after all those before it.

@@ -63,6 +63,11 @@ pub fn confirm_dialog(edit app: App) {
   ui.dialog("confirm", title, width: :fixed(64), () => {
     ui.text("Out  {song_text(app.log.song_in(app.slot))}")
     ui.text("In   {song_text(app.chosen_song())}")
+
+    preview = app.log.preview(app.slot, app.chosen_song().length)
+    if preview.fills_growth != 0 { ui.text(fills_text(preview.fills_growth)) }
+    ui.text(view.hour_text(preview.hour))
+
     if ui.is_pressed(:char('y'), help: "swap and save") or ui.is_pressed(:char('Y')) {
       app.confirm_swap()
       ui.focus(view.log_name)
@@ -74,6 +79,10 @@ pub fn confirm_dialog(edit app: App) {
 }
 
 fn song_text(song: Song) -> Text { "{length_text(song.length)}  {song.title}, by {song.artist}" }
+
+fn fills_text(growth: Int) -> Text {
+  "Fills {if growth > 0 { "grow" } else { "shrink" }} by {length_text(growth.abs())}"
+}
 
 fn song_list(edit app: App) {
   // There's a row for every offer.

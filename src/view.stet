@@ -113,7 +113,7 @@ fn title_or_timing(log: Log, at: Size) -> Text {
   }
 }
 
-fn hour_text(hour: Hour) -> Text {
+pub fn hour_text(hour: Hour) -> Text {
   drift = if hour.drift == 0 { "no drift" } else { "drift {change_text(hour.drift)}" }
   "The {time_text(hour.top).first_bytes(5)} hour ends at {time_text(hour.end)}, {drift}"
 }

@@ -625,3 +625,46 @@ test "what the fills can't take up moves a break that isn't fixed" {
   expect desk.press("bliss\ry").contains("The 00:00 hour ends at 01:00:01, drift +0:01")
   expect saved_log().contains("01:00:01 | 3:00 | [News]\n")
 }
+
+// Returns what the dialog says of the song that's typed, from its "In" line to its keys.
+fn Desk.dialog_for(edit self, typed: Str) -> Text {
+  @session.send_keys("{typed}\r")
+
+  // The dialog's 64 columns are in the middle of the 80, and include its border.
+  screen = @render().text()
+  rows = screen.lines().map(row => row.pad_end(80).char_list()[9..71].map(c => "{c}").join(""))
+  text = rows.map(row => row.trim()).join("; ")
+  text.cut_text("; In ").1?.cut_text("; y swap").0.trim() else panic("there's no dialog")
+}
+
+test "the dialog gives the fills' total change, and the hour's line as it would read" {
+  var desk = news_desk()
+  expect desk.dialog_for("tender")
+    == "4:50  Tender, by Blur; Fills shrink by 0:50; The 00:00 hour ends at 01:00:00, no drift"
+  _ = desk.press("y")
+
+  if each(false, true) { desk = news_desk(log: saved_log()) }
+  expect desk.dialog_for("goldfinger").contains("; Fills grow by 2:10; ")
+
+  desk = news_desk(log: news_log.replace("[News] fixed", "[News]"))
+  expect desk.dialog_for("bliss")
+    .ends_with("; Fills shrink by 1:20; The 00:00 hour ends at 01:00:01, drift +0:01")
+}
+
+test "the dialog says nothing of fills if none would change" {
+  var desk = news_desk(log: news_log.replace("[Bed] fill 0:30 to 2:30", "[Bed]"))
+  expect desk.dialog_for("{down.repeat(6)}remember")
+    == "3:30  Remember, by Air; The 00:00 hour ends at 01:00:00, no drift"
+
+  // The drift counts the earlier swap too.
+  _ = desk.press("y{down.repeat(3)}roundabout\ry")
+  expect desk.dialog_for("tender")
+    == "4:50  Tender, by Blur; The 01:00 hour ends at 01:11:50, drift +1:50"
+}
+
+test "a fill in the next hour counts toward the fills' total, but doesn't mend this hour's drift" {
+  log = news_log.replace("[News] fixed", "[News] fill 2:00 to 3:00")
+  var desk = news_desk(log: log)
+  expect desk.dialog_for("bliss")
+    .ends_with("; Fills shrink by 1:21; The 00:00 hour ends at 01:00:01, drift +0:01")
+}
