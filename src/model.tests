@@ -9,7 +9,10 @@ import ./view
 
 with Fs, Disk, FileInfo, FileControl = FakeDisk.new()
 
-data Track { length: Int, artist: Text, title: Text }
+type Kind = song | plain | fixed | fill(least: Int, most: Int)
+
+// A break has its name in place of an artist, and the words after that in place of a title.
+data Track { length: Int, artist: Text, title: Text, kind: Kind = :song }
 
 data Station {
   gap: Size,
@@ -32,6 +35,20 @@ fn random_tracks(count: Size, series: Str, edit rng: Rng) -> List<Track> {
   })
 }
 
+// The breaks all have one name, which mustn't make them clash.
+fn random_break(edit rng: Rng) -> Track {
+  length = 300 * (1 + rng.below(3))
+  least = max(length - 300 * rng.below(3), 300)
+  most = length + 300 * rng.below(3)
+  (kind, title) = match rng.below(6) {
+    0 => (Kind.plain, "")
+    1 => (Kind.fixed, "fixed")
+    else => (Kind.fill(least, most), "fill {minutes(least)} to {minutes(most)}")
+  }
+
+  Track { length, artist: "[Break]", title, kind }
+}
+
 fn clock(time: Int) -> Text {
   [time / 3600 % 24, time / 60 % 60, time % 60].map(part => part.zero_pad(2)).join(":")
 }
@@ -48,24 +65,46 @@ fn signed(change: Int) -> Text {
   }
 }
 
-fn Track.line(self) -> Text { "{minutes(@length)} | {@artist} | {@title}" }
+fn Track.line(self) -> Text {
+  "{minutes(@length)} | {@artist} {if @kind is :song { "| " } else { "" }}{@title}"
+}
 
 fn length_of(tracks: [Track]) -> Int { tracks.sum(track => track.length) }
 
 fn is_too_close(plays: [Track], at: Size, gap: Int) -> Bool {
   for other, play in plays {
-    if other == at or play.artist != plays[at].artist { continue }
+    if other == at or play.kind is not :song or play.artist != plays[at].artist { continue }
     if length_of(plays[min(at, other) + 1..max(at, other)]) < gap { return true }
   }
 
   false
 }
 
+// Hands out the change five minutes at a time, each to the nearest later fill that has room.
+fn Station.swapped(self, track: Track) -> List<Track> {
+  var plays = copy @plays
+  change = track.length - plays[@slot].length
+  plays[@slot] = track
+  for _ in 0..change.abs() / 300 {
+    for later in @slot + 1..slot_count {
+      length = plays[later].length - 300 * change.sign()
+      if plays[later].kind is :fill(least, most) and least <= length <= most {
+        plays[later].length = length
+        break
+      }
+    }
+  }
+
+  plays
+}
+
 fn Station.fits(self, track: Track) -> Bool {
-  var swapped = copy @plays
-  swapped[@slot] = track
+  swapped = @swapped(track)
   for at in 0..slot_count {
     if is_too_close(swapped, at, @gap) { return false }
+    if swapped[at].kind is :fixed and length_of(swapped[..at]) != length_of(@plays[..at]) {
+      return false
+    }
   }
 
   true
@@ -97,18 +136,43 @@ fn Station.expect_log(self, screen: Str) {
     expect screen.contains(row)
   }
 
+  expect screen.contains(@hour_line(@plays))
+}
+
+fn Station.hour_line(self, plays: [Track]) -> Text {
   hours = List.filled_by(slot_count, at => (@first_start + length_of(@planned[..at])) / 3600)
   count = hours.count(hour => hour <= hours[@slot])
-  end = clock(@first_start + length_of(@plays[..count]))
-  change = length_of(@plays[..count]) - length_of(@planned[..count])
+  end = clock(@first_start + length_of(plays[..count]))
+  change = length_of(plays[..count]) - length_of(@planned[..count])
   drift = if change == 0 { "no drift" } else { "drift {signed(change)}" }
-  expect screen.contains("The {(hours[@slot] % 24).zero_pad(2)}:00 hour ends at {end}, {drift}")
+  "The {(hours[@slot] % 24).zero_pad(2)}:00 hour ends at {end}, {drift}"
+}
+
+fn Station.expect_dialog(self, screen: Str, track: Track) {
+  song = "In {minutes(track.length)} {track.title}, by {track.artist}"
+  dialog = screen.cut_text(song).1 else panic("the dialog has another song")
+  swapped = @swapped(track)
+  expect dialog.contains(@hour_line(swapped))
+
+  growth = length_of(swapped[@slot + 1..]) - length_of(@plays[@slot + 1..])
+  expect dialog.contains("Fills") == (growth != 0)
+  if growth > 0 { expect dialog.contains("Fills grow by {minutes(growth)}") }
+  if growth < 0 { expect dialog.contains("Fills shrink by {minutes(-growth)}") }
 }
 
 // Returns the offers in the order that the screen has them. No word here matches by scattered
 // letters.
 fn Station.expect_offers(self, screen: Str, typed: Str) -> List<Track> {
   own = @plays[@slot]
+  expect screen.contains("A break can't be swapped") == (own.kind is not :song)
+  if own.kind is not :song {
+    expect not screen.contains("held back")
+    expect @library.all(
+      track => not screen.contains("{track.artist} {track.title}") or @plays.has(track)
+    )
+    return []
+  }
+
   list = screen.cut_text("Replace {own.title} at").1 else panic("the picker is for another slot")
   matches = @library.filter(track => track.title.contains(typed) and track != own)
   offers = matches.filter(track => @fits(track))
@@ -138,7 +202,13 @@ test "the screen and the file agree with a plain model, through moves, reloads a
 ) {
   set_time_limit(120s)
   var rng = random.new(seed)
-  planned = random_tracks(slot_count, "p", edit rng)
+  var planned = random_tracks(slot_count, "p", edit rng)
+  if each(false, true) {
+    for edit play in planned {
+      if rng.chance(0.35) { play = random_break(edit rng) }
+    }
+  }
+
   var station = Station {
     gap: 300 * rng.below(6),
     first_start: 23 * 3600 + 300 * rng.below(12),
@@ -174,8 +244,8 @@ test "the screen and the file agree with a plain model, through moves, reloads a
       choice = rng.below(offers.size)
       track = offers[choice]
       dialog = press(edit session, edit app, "{down.repeat(choice)}\r")
-      expect dialog.contains("In {minutes(track.length)} {track.title}, by {track.artist}")
-      station.plays[slot] = track
+      station.expect_dialog(dialog, track)
+      station.plays = station.swapped(track)
       screen = press(edit session, edit app, "y")
       expect screen.contains("Saved: {track.title}")
     }

@@ -1,5 +1,7 @@
 import random
+import ./breaks { Break }
 import ./fixtures { log_of_songs }
+import ./log { Entry }
 import ./search
 import ./spellings { names, respelled }
 import ./times
@@ -98,6 +100,79 @@ test "an artist keeps the gap however the name is written, and holds back nobody
       ids = log.load_library([second])
       expect search.Offers(log, 1, ids).songs.is_empty() == is_same
       if is_same { expect log.swap(1, ids[0]) fails :artist_nearby(0) }
+    }
+  }
+}
+
+// Each lasts a few seconds, so that fills often run out exactly where the gap does.
+fn random_entry(edit rng: random.Rng) -> Entry {
+  length = 1 + rng.below(4)
+  match rng.below(12) {
+    0 => :break(Break { name: "Ident", timing: :plain }, length)
+    1 => :break(Break { name: "News", timing: :fixed }, length)
+    2..=5 => :break(
+      Break { name: "Bed", timing: :fill(1 + rng.below(length), length + rng.below(3)) },
+      length,
+    )
+    else => :song(Song(length, "{rng.below(5)}", "Title"))
+  }
+}
+
+// NOTES.md's words, a second at a time. Returns each slot's length after the swap, or none if the
+// song is held back.
+fn model_swap(entries: [Entry], at: Size, song: Song, gap: Int) -> List<Int>? {
+  before = entries.map(entry => Int(entry.length()))
+  change = song.length - before[at]
+  var after = copy before, plays = copy entries
+  after[at] = song.length
+  plays[at] = :song(song)
+  for _ in 0..change.abs() {
+    for later in at + 1..plays.size {
+      length = after[later] - change.sign()
+      if plays[later] is :break(pause, _)
+          and pause.timing is :fill(least, most)
+          and least <= length <= most {
+        after[later] = length
+        break
+      }
+    }
+  }
+
+  for later, play in plays {
+    is_fixed = play is :break(pause, _) and pause.timing is :fixed
+    if is_fixed and after[..later].sum() != before[..later].sum() { return none }
+    for earlier in 0..later {
+      if plays[earlier] is :song(first)
+          and play is :song(second)
+          and first.artist == second.artist {
+        if after[earlier + 1..later].sum() < gap { return none }
+      }
+    }
+  }
+
+  after
+}
+
+test "with breaks, every song in every slot is swapped in or refused as a simple model says" (
+  seed: u64,
+) {
+  set_time_limit(120s)
+  var rng = random.new(seed)
+  entries = List.filled_by(9, _ => random_entry(edit rng))
+  songs = List.filled_by(40, number => Song(1 + number / 5, "{number % 5}", "Other"))
+  var log = Log(rng.below(9), 0, entries)
+  ids = log.load_library(songs)
+  for at in 0..entries.size {
+    if not log.has_song(at) { continue }
+    for number, song in songs {
+      var swapped = copy log
+      if model_swap(entries, at, song, log.gap) is some(lengths) {
+        swapped.swap(at, ids[number])
+        expect swapped.slots.map(slot => Int(slot.length)) == lengths
+        for other, slot in swapped.slots { expect slot.start == lengths[..other].sum() }
+      } else {
+        expect swapped.swap(at, ids[number]) fails _
+      }
     }
   }
 }
