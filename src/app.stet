@@ -1,6 +1,7 @@
 // The state of the interface, and what the producer can do to it. This module knows nothing about
 // the screen.
 import ./files { LogFile }
+import ./fills { shift_of }
 import ./log { Log }
 import ./search { Library, Offers }
 import ./separation { fits, is_separated }
@@ -165,6 +166,17 @@ spec fn is_swap_of(after: Log, app: App) -> Bool {
     }
 }
 
+// In `after`, each slot has moved as the fills have it move, and no fixed break has moved at all.
+spec fn is_retimed_from(after: Log, app: App) -> Bool {
+  app.is_confirming and after.slots.size == app.log.slots.size and every at, was in app.log.slots {
+    change = app.chosen_song().length - app.log.slots[app.slot].length
+    after.slots[at].start == was.start + shift_of(app.log.value, app.slot, change, at)
+      and after.slots[at].start + after.slots[at].length
+        == was.start + was.length + shift_of(app.log.value, app.slot, change, at + 1)
+      and (not was.is_fixed() or after.slots[at].start == was.start)
+  }
+}
+
 // The screen takes the new log only once the file has it.
 pub fn App.confirm_swap(edit self) {
   require @is_confirming
@@ -174,6 +186,7 @@ pub fn App.confirm_swap(edit self) {
   // There's one save, which has the chosen song in the chosen slot and changes no other song.
   claim LogFile.saved_with.calls.size == 1
   claim before LogFile.saved_with(_, saved) { is_swap_of(saved, old self) }
+  claim before LogFile.saved_with(_, saved) { is_retimed_from(saved, old self) }
 
   // The screen says that it's saved just if it is, and then shows the log that was saved.
   claim (@notice is some(:done(_))) == (LogFile.saved_with returned _)

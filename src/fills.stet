@@ -36,11 +36,31 @@ pub fn slack_of(slot: Slot) -> Slack {
 // Returns what's left of a change once these fills have taken up all that they can.
 pub fn Slack.left_of(self, change: Int) -> Int { change - change.clamp(-@grow, @shrink) }
 
+// `slack` is what `slack_after` returns.
+pub spec fn is_slack_after(log: Log, at: Size, slack: [Slack]) -> Bool {
+  at < log.slots.size
+    and slack.size == log.slots.size + 1
+    and (every other in 0..=at + 1 { slack[other].shrink == 0 and slack[other].grow == 0 })
+    and every later in at + 1..log.slots.size {
+      adds_slack(slack[later], log.slots[later], slack[later + 1])
+    }
+}
+
+spec fn adds_slack(before: Slack, slot: Slot, after: Slack) -> Bool {
+  if slot.content is :break(pause) and pause.timing is :fill(shortest, longest) {
+    after.shrink == before.shrink + slot.length - shortest
+      and after.grow == before.grow + longest - slot.length
+  } else {
+    after.shrink == before.shrink and after.grow == before.grow
+  }
+}
+
 // For each slot, and then for the log's end, returns the slack of the fills between slot `at` and
 // there. Fills in a row take up as much as a single one with all their slack would, so this says
 // how far any song would move any slot.
 pub fn slack_after(log: Log, at: Size) -> List<Slack> {
   require at < log.slots.size
+  claim is_slack_after(log, at, result)
 
   var slack = List.filled(at + 2, Slack {})
   for later in at + 1..log.slots.size {
@@ -52,4 +72,38 @@ pub fn slack_after(log: Log, at: Size) -> List<Slack> {
   }
 
   slack
+}
+
+pub proof fn slack_gives_shift(log: Log, at: Size, slack: [Slack], change: Int, other: Size) {
+  require is_slack_after(log, at, slack), at < other <= log.slots.size
+  claim shift_of(log, at, change, other)
+    == change - min(max(change, -slack[other].grow), slack[other].shrink)
+
+  if other > at + 1 { slack_gives_shift(log, at, slack, change, other - 1) }
+}
+
+pub proof fn slack_adds_up(log: Log, at: Size, slack: [Slack], earlier: Size, later: Size) {
+  require is_slack_after(log, at, slack), earlier <= later <= log.slots.size
+  claim slack[earlier].shrink <= slack[later].shrink and slack[earlier].grow <= slack[later].grow
+
+  if earlier < later { slack_adds_up(log, at, slack, earlier, later - 1) }
+}
+
+// Once the fills have taken up the whole change, no later slot moves.
+pub proof fn stays_put(log: Log, at: Size, change: Int, from: Size, to: Size) {
+  require at < from <= to <= log.slots.size, shift_of(log, at, change, from) == 0
+  claim shift_of(log, at, change, to) == 0
+
+  if from < to { stays_put(log, at, change, from, to - 1) }
+}
+
+// After a swap too, none of the slots ends before an earlier one does.
+pub proof fn ends_in_order(log: Log, at: Size, change: Int, earlier: Size, later: Size) {
+  require at < log.slots.size, earlier <= later < log.slots.size, log.slots[at].length + change > 0
+  claim log.slots[earlier].start
+      + log.slots[earlier].length
+      + shift_of(log, at, change, earlier + 1)
+    <= log.slots[later].start + log.slots[later].length + shift_of(log, at, change, later + 1)
+
+  if earlier < later { ends_in_order(log, at, change, earlier, later - 1) }
 }

@@ -175,8 +175,7 @@ pub fn Log.swap(edit self, at: Size, song: Id<Song>) {
   )
 
   // The preview was right. The log's end has moved by the song's change and the fills' together.
-  claim if succeeds {
-    preview = (old self).preview(at, @slots[at].length)
+  claim if succeeds and (old self).preview(at, @slots[at].length) returns preview {
     last = @slots.size - 1
     @hour_of(at) == preview.hour
       and @end_of(last) - (old self).end_of(last)
@@ -190,6 +189,24 @@ pub fn Log.swap(edit self, at: Size, song: Id<Song>) {
   @slots[at].content = :song(song)
   @slots[at].length = length
   for later in at + 1..@slots.size {
+    invariant shift == shift_of(old self, at, length - (old @slots)[at].length, later)
+    invariant @slots.size == (old @slots).size
+    invariant every other, now in @slots {
+      was = (old @slots)[other]
+      moved = shift_of(old self, at, length - (old @slots)[at].length, other)
+      if other == at {
+        now == Slot { ..was, content: :song(song), length }
+      } else if at < other < later {
+        now.content == was.content
+          and now.planned_start == was.planned_start
+          and now.planned_end == was.planned_end
+          and now.start == was.start + moved
+          and now.length == length_after(was, moved)
+      } else {
+        now == was
+      }
+    }
+
     edit slot = @slots[later]
     left = slack_of(slot).left_of(shift)
     slot.start += shift
@@ -241,9 +258,18 @@ pub data Preview { hour: Hour, fills_growth: Int }
 
 pub fn Log.preview(self, at: Size, length: Length) -> Preview {
   require @has_song(at)
+  spec now = @hour_of(at)
+  spec moved = shift_of(self, at, length - @slots[at].length, @last_of_hour(at) + 1)
+  claim result.hour.top == now.top
+    and result.hour.end == now.end + moved
+    and result.hour.drift == now.drift + moved
+  claim result.fills_growth
+    == shift_of(self, at, length - @slots[at].length, @slots.size) - (length - @slots[at].length)
 
   change = Int(length) - @slots[at].length
   slack = slack_after(self, at)
+  proof fills.slack_gives_shift(self, at, slack, change, @last_of_hour(at) + 1)
+  proof fills.slack_gives_shift(self, at, slack, change, @slots.size)
   hour = @hour_of(at)
   shift = slack[@last_of_hour(at) + 1].left_of(change)
   Preview {

@@ -69,8 +69,10 @@ pub fn Offers.new(log: Log, at: Size, matches: [Id<Song>]) -> Offers {
   require at < log.slots.size
   claim every id in result.songs { log.songs.has(id) and fits(log, at, log.songs.at(id)) }
   claim every id in matches {
-    song = log.songs.at(id)
-    if fits(log, at, song) and not song.is_same_track(log.song_in(at)) { result.songs.has(id) }
+    if log.has_song(at) {
+      song = log.songs.at(id)
+      if fits(log, at, song) and not song.is_same_track(log.song_in(at)) { result.songs.has(id) }
+    }
   }
 
   // Nothing else is offered, and the offers keep their ranking.

@@ -5,7 +5,7 @@
 // two later plays that have a fill between them. So each pair of plays allows one range of lengths,
 // and so does the next fixed break. That lets one pass over the log answer for every song in the
 // library.
-import ./fills { Slack, shift_of, slack_after }
+import ./fills { Slack, is_slack_after, shift_of, slack_after }
 import ./log { Log }
 import ./song { Song }
 import ./times { Length }
@@ -169,47 +169,70 @@ pub fn Opening.new(log: Log, at: Size) -> Opening {
     if result.refusal(song) is some(reason) { is_true_reason(reason, log, at, song) }
   }
 
-  proof in_order(log, log.slots.size)
-  length = log.slots[at].length
   slack = slack_after(log, at)
   fixed = next_fixed(log, at).map(slot => (slot, slack[slot]))
-  on_time = match fixed {
-    some((_, fills)) => Lengths {
-      shortest: max(length - fills.grow, 1),
-      longest: length + fills.shrink,
-    }
-    none => Lengths {}
-  }
-
-  needs = repeats(log, at).map(pair => (pair, lengths_for(log, at, slack, pair)))
-  Opening {
-    length,
+  on_time = lengths_on_time(log.slots[at].length, fixed)
+  pairs = repeats(log, at)
+  needs = pairs.map(pair => (pair, lengths_for(log, at, slack, pair)))
+  opening = Opening {
+    length: log.slots[at].length,
     clash: needs.first_where(need => not need.1.overlaps(on_time)).map(need => need.0),
     next_fixed: fixed,
     nearby: nearby_artists(log, at, slack),
     floor: needs.max_by(need => need.1.shortest).map(need => (need.0, need.1.shortest)),
     ceiling: needs.min_by(need => need.1.longest).map(need => (need.0, need.1.longest)),
   }
-}
 
-// Among the first `count` slots, none starts until all those before it have ended.
-proof fn in_order(log: Log, count: Int) {
-  require 0 <= count <= log.slots.size
-  claim every later in 0..count {
-    every earlier in 0..later {
-      log.slots[earlier].start + log.slots[earlier].length <= log.slots[later].start
+  prove every length: Int {
+    if length > 0 {
+      moves_fixed_break(log, at, length) == not (on_time.shortest <= length <= on_time.longest)
     }
+  } by {
+    only_next_fixed_counts(log, at, slack, next_fixed(log, at), length)
   }
 
-  if count > 0 { in_order(log, count - 1) }
+  prove every need in needs {
+    is_repeat(log, at, need.0.earlier, need.0.later) and allows_just(log, at, need.0, need.1)
+  }
+
+  prove every song: Song {
+    if opening.refusal(song) is some(reason) { is_true_reason(reason, log, at, song) }
+  } by {
+    if fixed is some((slot, _)) {
+      fills.slack_gives_shift(log, at, slack, song.length - log.slots[at].length, slot)
+    }
+
+    if opening.clash is some(pair) { prove is_true_reason(:clash_elsewhere(pair), log, at, song) }
+  }
+
+  prove every song: Song {
+    if opening.refusal(song) is not none { not fits(log, at, song) }
+  } by {
+    if opening.refusal(song) is some(reason) { true_reason_bars(log, at, song, reason) }
+  }
+
+  prove every song: Song {
+    if opening.refusal(song) is none { fits(log, at, song) }
+  } by {
+    prove not moves_fixed_break(log, at, song.length)
+    prove every index in 0..pairs.size {
+      rest_after(log, at, song.length, pairs[index].earlier, pairs[index].later) >= log.gap
+    } by {
+      prove needs[index].1.shortest <= song.length <= needs[index].1.longest
+    }
+
+    only_nearest_plays_count(log, at, pairs, song)
+  }
+
+  opening
 }
 
 // Returns why the song can't go in the slot, or none if it can.
 pub fn Opening.refusal(self, song: Song) -> Refusal? {
   if @clash is some(pair) { return :clash_elsewhere(pair) }
 
-  if @next_fixed is some((slot, fills)) {
-    shift = fills.left_of(Int(song.length) - @length)
+  if @next_fixed is some((slot, slack)) {
+    shift = slack.left_of(Int(song.length) - @length)
     if shift != 0 { return :moves_fixed(slot, shift) }
   }
 
@@ -226,11 +249,22 @@ pub fn Opening.refusal(self, song: Song) -> Refusal? {
 }
 
 fn next_fixed(log: Log, at: Size) -> Size? {
+  claim match result {
+    some(slot) => is_next_fixed(log, at, slot)
+    none => every later in at + 1..log.slots.size { not log.slots[later].is_fixed() }
+  }
+
   for later in at + 1..log.slots.size {
     if log.slots[later].is_fixed() { return later }
   }
 
   none
+}
+
+// Returns the lengths that the fills before the next fixed break can make up for.
+fn lengths_on_time(length: Length, fixed: (Size, Slack)?) -> Lengths {
+  (_, slack) = fixed else return Lengths {}
+  Lengths { shortest: max(length - slack.grow, 1), longest: length + slack.shrink }
 }
 
 fn Pair.spans(self, at: Size) -> Bool { @earlier < at < @later }
@@ -240,8 +274,53 @@ fn shortfall(log: Log, pair: Pair) -> Int {
   log.gap - (log.slots[pair.later].start - log.end_of(pair.earlier))
 }
 
+// A song in slot `at` leaves the pair the gap apart just if it has one of these lengths, and at
+// either limit it leaves exactly the gap.
+spec fn allows_just(log: Log, at: Size, pair: Pair, lengths: Lengths) -> Bool {
+  at < log.slots.size
+    and pair.earlier < pair.later < log.slots.size
+    and (every length: Int {
+      if length > 0 {
+        (rest_after(log, at, length, pair.earlier, pair.later) >= log.gap)
+          == (lengths.shortest <= length <= lengths.longest)
+      }
+    })
+    and (lengths.shortest <= 1
+      or (pair.earlier < at < pair.later
+        and rest_after(log, at, lengths.shortest, pair.earlier, pair.later) == log.gap))
+    and (lengths.longest <= 0
+      or lengths.longest == no_limit
+      or (at <= pair.earlier
+        and rest_after(log, at, lengths.longest, pair.earlier, pair.later) == log.gap))
+    and (rest_between(log, pair.earlier, pair.later) < log.gap
+      or lengths.shortest <= log.slots[at].length <= lengths.longest)
+}
+
 // Returns the lengths of a song in slot `at` that would leave the pair the gap apart.
 fn lengths_for(log: Log, at: Size, slack: [Slack], pair: Pair) -> Lengths {
+  proved require is_slack_after(log, at, slack),
+    pair.earlier < pair.later < log.slots.size,
+    log.has_song(pair.earlier)
+  claim allows_just(log, at, pair, result)
+
+  proof fills.slack_adds_up(log, at, slack, pair.earlier, pair.later)
+  prove every length: Int {
+    change = length - log.slots[at].length
+    rest_after(log, at, length, pair.earlier, pair.later)
+      == rest_between(log, pair.earlier, pair.later)
+        + (if pair.earlier < at < pair.later { change } else { 0 })
+        - min(max(change, -slack[pair.later].grow), slack[pair.later].shrink)
+        + min(max(change, -slack[pair.earlier].grow), slack[pair.earlier].shrink)
+  } by {
+    if at < pair.later {
+      fills.slack_gives_shift(log, at, slack, length - log.slots[at].length, pair.later)
+    }
+
+    if at <= pair.earlier {
+      fills.slack_gives_shift(log, at, slack, length - log.slots[at].length, pair.earlier + 1)
+    }
+  }
+
   length = log.slots[at].length
   missing = shortfall(log, pair)
   first = slack[pair.earlier]
@@ -308,11 +387,42 @@ fn repeats(log: Log, at: Size) -> List<Pair> {
   pairs
 }
 
+// A song of this length in slot `at` would be within the gap of the other slot.
+spec fn would_be_near(log: Log, at: Size, length: Int, other: Size) -> Bool {
+  at < log.slots.size
+    and other != at
+    and log.has_song(other)
+    and rest_after(log, at, length, min(at, other), max(at, other)) < log.gap
+}
+
+spec fn names_near_plays(log: Log, at: Size, nearby: Map<Text, (Size, Int)>) -> Bool {
+  every key, near in nearby {
+    log.has_song(near.0) and log.song_in(near.0).artist_key == key and every length: Length {
+      if length > near.1 { would_be_near(log, at, length, near.0) }
+    }
+  }
+}
+
+spec fn covers_near_plays(log: Log, at: Size, nearby: Map<Text, (Size, Int)>, end: Size) -> Bool {
+  every other in 0..end {
+    every length: Length {
+      if would_be_near(log, at, length, other) {
+        nearby.get(log.song_in(other).artist_key) is some(near) and length > near.1
+      }
+    }
+  }
+}
+
 fn nearby_artists(log: Log, at: Size, slack: [Slack]) -> Map<Text, (Size, Int)> {
-  require at < log.slots.size
+  proved require is_slack_after(log, at, slack), log.has_song(at)
+  claim names_near_plays(log, at, result)
+  claim covers_near_plays(log, at, result, log.slots.size)
 
   var nearby = Map<Text, (Size, Int)>()
   for other in 0..log.slots.size {
+    invariant names_near_plays(log, at, nearby)
+    invariant covers_near_plays(log, at, nearby, other)
+
     if other == at or not log.has_song(other) { continue }
     longest =
       lengths_for(log, at, slack, Pair { earlier: min(at, other), later: max(at, other) }).longest
@@ -352,4 +462,63 @@ pub fn has_clash(log: Log, at: Size) -> Bool {
   }
 
   false
+}
+
+// A song that leaves the next fixed break where it is moves no later one.
+proof fn only_next_fixed_counts(log: Log, at: Size, slack: [Slack], next: Size?, length: Int) {
+  require is_slack_after(log, at, slack)
+  require match next {
+    some(slot) => is_next_fixed(log, at, slot)
+    none => every later in at + 1..log.slots.size { not log.slots[later].is_fixed() }
+  }
+
+  require log.has_song(at)
+  claim moves_fixed_break(log, at, length)
+    == (next is some(slot)
+      and not (-slack[slot].grow <= length - log.slots[at].length <= slack[slot].shrink))
+
+  change = length - log.slots[at].length
+  if next is some(slot) {
+    fills.slack_gives_shift(log, at, slack, change, slot)
+    if shift_of(log, at, change, slot) == 0 {
+      prove every later in slot..log.slots.size { shift_of(log, at, change, later) == 0 } by {
+        fills.stays_put(log, at, change, slot, later)
+      }
+    }
+  }
+}
+
+// If each play keeps the gap from the same artist's one before it, it keeps it from the rest.
+proof fn only_nearest_plays_count(log: Log, at: Size, pairs: [Pair], song: Song) {
+  require log.has_song(at), covers_repeats(log, at, pairs, log.slots.size)
+  require every pair in pairs {
+    is_repeat(log, at, pair.earlier, pair.later)
+      and rest_after(log, at, song.length, pair.earlier, pair.later) >= log.gap
+  }
+
+  require every other in 0..log.slots.size {
+    if would_be_near(log, at, song.length, other) {
+      log.song_in(other).artist_key != song.artist_key
+    }
+  }
+
+  claim keeps_gap(log, at, song)
+
+  change = song.length - log.slots[at].length
+  prove every later in 0..log.slots.size {
+    every earlier in 0..later {
+      if is_repeat(log, at, earlier, later) {
+        rest_after(log, at, song.length, earlier, later) >= log.gap
+      }
+    }
+  } by {
+    if pairs.first_where(pair => pair.later == later and earlier <= pair.earlier) is some(pair) {
+      fills.ends_in_order(log, at, change, earlier, pair.earlier)
+    }
+  }
+}
+
+proof fn true_reason_bars(log: Log, at: Size, song: Song, reason: Refusal) {
+  require log.has_song(at), is_true_reason(reason, log, at, song)
+  claim not fits(log, at, song)
 }
