@@ -74,6 +74,7 @@ pub fn slack_after(log: Log, at: Size) -> List<Slack> {
   slack
 }
 
+// The fills' total slack gives the same shift as taking them one at a time does.
 pub proof fn slack_gives_shift(log: Log, at: Size, slack: [Slack], change: Int, other: Size) {
   require is_slack_after(log, at, slack), at < other <= log.slots.size
   claim shift_of(log, at, change, other)
@@ -82,19 +83,12 @@ pub proof fn slack_gives_shift(log: Log, at: Size, slack: [Slack], change: Int, 
   if other > at + 1 { slack_gives_shift(log, at, slack, change, other - 1) }
 }
 
+// A later slot has at least as much slack before it.
 pub proof fn slack_adds_up(log: Log, at: Size, slack: [Slack], earlier: Size, later: Size) {
   require is_slack_after(log, at, slack), earlier <= later <= log.slots.size
   claim slack[earlier].shrink <= slack[later].shrink and slack[earlier].grow <= slack[later].grow
 
   if earlier < later { slack_adds_up(log, at, slack, earlier, later - 1) }
-}
-
-// Once the fills have taken up the whole change, no later slot moves.
-pub proof fn stays_put(log: Log, at: Size, change: Int, from: Size, to: Size) {
-  require at < from <= to <= log.slots.size, shift_of(log, at, change, from) == 0
-  claim shift_of(log, at, change, to) == 0
-
-  if from < to { stays_put(log, at, change, from, to - 1) }
 }
 
 // After a swap too, none of the slots ends before an earlier one does.

@@ -268,8 +268,8 @@ pub fn Log.preview(self, at: Size, length: Length) -> Preview {
 
   change = Int(length) - @slots[at].length
   slack = slack_after(self, at)
-  proof fills.slack_gives_shift(self, at, slack, change, @last_of_hour(at) + 1)
-  proof fills.slack_gives_shift(self, at, slack, change, @slots.size)
+  proof fills.slack_gives_shift(self, at, slack, change, @last_of_hour(at) + 1)  // the hour's end
+  proof fills.slack_gives_shift(self, at, slack, change, @slots.size)            // the log's end
   hour = @hour_of(at)
   shift = slack[@last_of_hour(at) + 1].left_of(change)
   Preview {

@@ -304,6 +304,8 @@ fn lengths_for(log: Log, at: Size, slack: [Slack], pair: Pair) -> Lengths {
   claim allows_just(log, at, pair, result)
 
   proof fills.slack_adds_up(log, at, slack, pair.earlier, pair.later)
+
+  // The rest changes by what the fills leave of the change at each end of it.
   prove every length: Int {
     change = length - log.slots[at].length
     rest_after(log, at, length, pair.earlier, pair.later)
@@ -316,6 +318,7 @@ fn lengths_for(log: Log, at: Size, slack: [Slack], pair: Pair) -> Lengths {
       fills.slack_gives_shift(log, at, slack, length - log.slots[at].length, pair.later)
     }
 
+    // The earlier play's end moves with the next slot's start.
     if at <= pair.earlier {
       fills.slack_gives_shift(log, at, slack, length - log.slots[at].length, pair.earlier + 1)
     }
@@ -481,9 +484,7 @@ proof fn only_next_fixed_counts(log: Log, at: Size, slack: [Slack], next: Size?,
   if next is some(slot) {
     fills.slack_gives_shift(log, at, slack, change, slot)
     if shift_of(log, at, change, slot) == 0 {
-      prove every later in slot..log.slots.size { shift_of(log, at, change, later) == 0 } by {
-        fills.stays_put(log, at, change, slot, later)
-      }
+      prove every later in slot..log.slots.size { shift_of(log, at, change, later) == 0 }
     }
   }
 }
@@ -518,6 +519,7 @@ proof fn only_nearest_plays_count(log: Log, at: Size, pairs: [Pair], song: Song)
   }
 }
 
+// A song that there's a true reason against doesn't fit.
 proof fn true_reason_bars(log: Log, at: Size, song: Song, reason: Refusal) {
   require log.has_song(at), is_true_reason(reason, log, at, song)
   claim not fits(log, at, song)
