@@ -173,7 +173,9 @@ spec fn is_retimed_from(after: Log, app: App) -> Bool {
     after.slots[at].start == was.start + shift_of(app.log.value, app.slot, change, at)
       and after.slots[at].start + after.slots[at].length
         == was.start + was.length + shift_of(app.log.value, app.slot, change, at + 1)
-      and (not was.is_fixed() or after.slots[at].start == was.start)
+      and if was.content is :break(pause) and pause.timing is :fixed {
+        after.slots[at].start == was.start
+      }
   }
 }
 

@@ -158,7 +158,9 @@ pub fn Log.swap(edit self, at: Size, song: Id<Song>) {
 
   // No fixed break moves.
   claim every other, slot in @slots {
-    if slot.is_fixed() { slot.start == (old @slots)[other].start }
+    if slot.content is :break(pause) and pause.timing is :fixed {
+      slot.start == (old @slots)[other].start
+    }
   }
 
   // A song of equal length changes no airtime.

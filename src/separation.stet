@@ -40,7 +40,9 @@ spec fn moves_fixed_break(log: Log, at: Size, length: Int) -> Bool {
   require at < log.slots.size
 
   any other in 0..log.slots.size {
-    log.slots[other].is_fixed() and shift_of(log, at, length - log.slots[at].length, other) != 0
+    log.slots[other].content is :break(pause)
+      and pause.timing is :fixed
+      and shift_of(log, at, length - log.slots[at].length, other) != 0
   }
 }
 
