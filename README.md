@@ -1,6 +1,6 @@
 # Log Slot Song Swapper
 
-A full-screen picker that replaces a song in a station's music log. It offers only songs that keep every artist's plays the minimum gap apart. A swap recomputes the later airtimes, saves the log, and shows how far the end of the hour has drifted.
+A full-screen picker that replaces a song in a station's music log. It offers only songs that keep every artist's plays the minimum gap apart, and the news on time. A swap recomputes the later airtimes, saves the log, and shows how far the end of the hour has drifted.
 
     stet build
     cp sample/log.txt tmp/log.txt
@@ -28,6 +28,20 @@ The library has a line for each song.
 
     3:30 | Ruby Calloway | Moon over Marlow
 
+## Breaks
+A log's line may be a break, such as an ident, an advert or the news. Its name isn't blank, and has no `|` or `]`.
+
+    00:47:00 | 0:10 | [Ident]
+    00:58:30 | 1:30 | [Bed] fill 0:30 to 2:30
+    01:00:00 | 3:00 | [News] fixed
+
+A break has no artist and can't be swapped, but its time counts toward the gap.
+
+- A **fill** may be cut or stretched within its limits. After a swap, each later fill, nearest first, takes up as much of the change in length as it can. What's left moves the slots that follow.
+- A **fixed** break never moves. A song is held back if any of its change would reach one.
+
+The gap is judged on the times that would result, so a longer song is also held back if it would pull two later plays too close by shrinking a fill between them. Before you confirm, the dialog says how much the fills would change, and when the hour would end.
+
 ## Names
 A typeset mark counts as the keyboard's own: ‘ and ’ as `'`, “ and ” as `"`, and the hyphens and dashes U+2010 to U+2015 as `-`. That goes both ways, in the search and in comparing names, so `don't stop` finds "Don’t Stop Believin’".
 
@@ -37,23 +51,25 @@ Ignoring case and accents also takes in a few variant characters, such as "æ" f
 
 ## What's proved
 These hold for every log, library and gap:
-- Each slot has a song, and starts exactly when the one before it ends.
-- A swap changes no other slot's song. Its slot and the earlier ones keep their times, and a song of equal length changes no airtime.
+- Each slot, song or break, starts exactly when the one before it ends. A song's slot is as long as its song, and a fill is within its limits.
+- A swap changes no other slot's song, and no break's name or kind. Its slot and the earlier ones keep their times, and a song of equal length changes no airtime.
+- The later fills take up a swap's change in length, nearest first and as far as their limits allow, and what's left moves the slots that follow. No swap moves a fixed break.
 - The screen opens with the `--gap` that was given, rounded up to a whole second, and no key changes it.
-- Every song in the list would leave all plays by one artist at least the gap apart, through the whole log. A log is saved only if that's so.
-- The search is given the whole library as it was last read, with no limit on its matches. The list has just those that would keep the gap, apart from the slot's own, in the search's order. That stays so for the chosen slot and what's typed after every move, reload and swap.
-- The held-back count is exactly the number of matches that would break the gap, apart from the slot's own. The reason is about the best of them, and the slots and the length that it refers to are right.
+- Every song in the list would leave all plays by one artist at least the gap apart, through the whole log and with the fills' new lengths, and would move no fixed break. A log is saved only if that's so.
+- The search is given the whole library as it was last read, with no limit on its matches. The list has just those that would keep the gap and move no fixed break, apart from the slot's own, in the search's order. On a break, nothing is listed or held back. That stays so for the chosen slot and what's typed after every move, reload and swap.
+- The held-back count is exactly the number of matches that would break the gap or move a fixed break, apart from the slot's own. The reason is about the best of them, and the slots, the length and the time late or early that it refers to are right.
 - A play has a `!` just if it's too close to another by its artist.
 - A confirmed swap tries one save, which has the dialog's song in the chosen slot. The screen takes that log, and says that it's saved, just if the save succeeded.
-- Nothing else writes a file, or changes a slot's song or airtime, not even reloading the library.
-- A slot's hour is the one that it started in when the log was opened. The hour ends when its last slot does, and the drift is how far that end has moved. A swap changes it by exactly the change in length.
+- Nothing else writes a file, or changes a slot's song, length or airtime, not even reloading the library.
+- A slot's hour is the one that it started in when the log was opened. The hour ends when its last slot does, and the drift is how far that end has moved. A swap changes it by exactly what the hour's later fills leave of the change in length.
+- The hour's end, its drift and the fills' total that are worked out for the dialog are those that the swap then gives.
 
 ## Where the proofs stop
 All of this is only tested:
-- **The files.** The proofs begin with the songs that were read, and end with the log that's handed over to be saved. Reading the text and writing it back are tested, including after a full disk, a failed sync, a power cut or another person's edit.
+- **The files.** The proofs begin with the songs and breaks that were read, and end with the log that's handed over to be saved. Reading the text and writing it back are tested, including after a full disk, a failed sync, a power cut or another person's edit.
 - **Names.** The proofs take as given which spellings count as one artist or one song.
 - **Matching.** Which names match what's typed, how they rank and which letters are lit comes from the `extra/fuzzy` library. Its matches are compared with a plain search of 600 songs.
-- **The screen.** The proofs cover what's worked out, but of what's drawn, only the `!` marks, the number of songs listed and the dialog's new song. They don't cover which key does what, what's said after a failed save, or the terminal library that carries the state from key to key. Random sessions of moves, searches, reloads and swaps compare the screen and the saved file with a plain model.
-- **Size.** A script runs the built program on 12,000 slots and 100,000 songs.
+- **The screen.** The proofs cover what's worked out, but of what's drawn, only the `!` marks, the number of songs listed and the dialog's new song. So the wording of the reasons, a break's row and the dialog's lines on the fills and the hour are only tested. The proofs don't cover which key does what, what's said after a failed save, or the terminal library that carries the state from key to key. Random sessions of moves, searches, reloads and swaps, with and without breaks, compare the screen and the saved file with a plain model.
+- **Size.** Two scripts run the built program on 12,000 slots and 100,000 songs, one with a fill and a fixed break in every hour.
 
 The program isn't proved never to panic. Positions in lists and arithmetic are checked as it runs, and a panic undoes that key on the screen.
