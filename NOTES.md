@@ -1,7 +1,7 @@
 # Notes
 
 ## Open questions
-None.
+- **Should Ctrl-T take back a swap that mended a pair of plays that were too close?** The ticket makes no exception for it, but swapping the old song back would break rule 4. So for now the screen says "Not taken back", and names the artist and the two slots by their times as they are now. That can happen only to the first swap in a log that was opened with `!` marks.
 
 ## Rules that must always hold
 1. Each slot, whether it's a song or a break, starts exactly when the one before it ends.
@@ -13,6 +13,8 @@ None.
 7. A swap that the screen calls saved is in the log file, and one that it calls not saved isn't. Saving loses nothing else that's in the file.
 8. A song that can go in the slot is found by typing its title or its artist with the keyboard's own marks.
 9. No swap moves a fixed break, or takes a fill outside its limits.
+10. When the screen says "Taken back", the file is byte for byte what it was before that swap.
+11. Taking back a swap never writes over someone else's change.
 
 ## Other rules
 - The gap runs from the end of one play to the start of the next. A fraction of a second in `--gap` counts as a whole one.
@@ -35,9 +37,14 @@ None.
 - Below the list is a count of the matches that were held back, and the reason for the best of them, on up to four rows. In the log, a red `!` marks plays that are already too close.
 - A reason names the next fixed break, and gives another play's time as it is now. A pair is called "too close already" if no song in the slot could mend it without moving a fixed break.
 - A slot's song needn't be in the library, and keeps the log's length even if the library gives another. The library file is never written.
-- Each swap is saved at once, and there's no undo. Comments, line endings and untouched lines stay as they were. In a break's line, only the start and a fill's length are rewritten.
+- Each swap is saved at once. Comments, line endings and untouched lines stay as they were. In a break's line, only the start and a fill's length are rewritten.
 - A save puts a new file in the old one's place. A symbolic link follows that, but another hard link keeps the old log. The station uses no hard links.
 - If the save fails, the swap isn't made on the screen. If the log file has changed since it was opened, swaps are refused until it's opened again.
 - If a save fails with the swap already in the file, or the file can't be read to tell, the screen says that the file may have the swap. The same swap can be tried again. If the file has it, any other is refused as if the file had changed.
+- Ctrl-T takes back the last swap that the screen called saved, once, and does nothing while the dialog is open. The old song and the fills' old lengths come back, and the log is saved at once. That slot is chosen, the search is cleared, and the keys go to the log.
+- If Ctrl-T has no swap to take back, or is refused, or its save fails, only the message changes. It can be tried again.
+- Ctrl-T is refused if the log file has changed, even by a later swap whose save didn't finish. A file that's already just as it was before the swap counts as taken back.
+- If Ctrl-T's save fails with the old song already in the file, or the file can't be read to tell, the screen says that the file may have the old song. If the file has it, swaps are refused as if the file had changed, until Ctrl-T has been tried again.
+- A swap that someone else had already made in the file is called saved. It's their change, so Ctrl-T won't take it back.
 - A library that can't be read at Ctrl-R is reported, and the one before it stays in use.
 - The exit code is 0 after Ctrl-Q, 130 after Ctrl-C, 1 for a bad file or no terminal, and 2 for a bad command line.
