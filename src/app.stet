@@ -9,6 +9,9 @@ import ./song { Song }
 
 pub type Notice = done(Text) | failed(Text)
 
+// The slot of a swap that can be taken back, with the log and the file as they were before it.
+type LastSwap { slot: Size, log: Frozen<Log>, file: Frozen<LogFile> }
+
 // The state is copied at each key, so its large parts are Frozen.
 pub type App {
   file: Frozen<LogFile>,
@@ -22,6 +25,7 @@ pub type App {
   pub readonly choice: Size = 0,
   pub readonly is_confirming: Bool = false,
   pub readonly notice: Notice? = none,
+  last_swap: LastSwap? = none,
 }
   claim @slot < @log.slots.size
   claim @choice < @offers.songs.size or (@choice == 0 and not @is_confirming)
@@ -35,16 +39,21 @@ pub type App {
   claim @library.is_loaded_in(@log.value)
   claim @offers == Offers(@log.value, @slot, @library.matches(@typed))
 
+  claim if @last_swap is some(last) { @log.is_one_swap_from(last.log.value, last.slot) }
+
   // The gap stays the one that it was opened with.
   claim every method { @log.gap == (old @log).gap }
 
-  // Only a reload changes the library.
+  // Only a reload changes the library. Taking back a swap adds the old song to the log's own.
   claim every method except [reload_library] {
-    identical(@library, old @library) and identical(@log.songs, (old @log).songs)
+    identical(@library, old @library)
+      and every id in @library.ids { @log.songs.at(id) == (old @log).songs.at(id) }
   }
 
-  // Only a confirmed swap changes a slot's song or its time.
-  claim every method except [confirm_swap] {
+  claim every method except [reload_library, take_back] { identical(@log.songs, (old @log).songs) }
+
+  // Only a confirmed swap, or taking one back, changes a slot's song or its time.
+  claim every method except [confirm_swap, take_back] {
     @log.slots == (old @log).slots and every at in 0..@log.slots.size {
       if @log.has_song(at) { @log.song_in(at) == (old @log).song_in(at) }
     }
@@ -213,8 +222,42 @@ pub fn App.confirm_swap(edit self) {
 
   notice = "Saved: {swapped.song_in(@slot).title} replaces {@log.song_in(@slot).title}"
   @offers = Offers(swapped, @slot, @library.matches(""))
+  @last_swap = LastSwap { slot: @slot, log: @log, file: @file }
   @file = Frozen.of(file)
   @log = Frozen.of(swapped)
+  @typed = ""
+  @choice = 0
+  @notice = :done(notice)
+}
+
+// As with a swap, the screen takes the old log only once the file has it.
+pub fn App.take_back(edit self) {
+  require not @is_confirming
+
+  last = @last_swap else {
+    @notice = :failed("No swap to take back")
+    return
+  }
+
+  var restored = copy @log.value
+  restored.take_back(last.slot, last.log.value)
+  file = @file.restored_to(last.file.value) catch e {
+    @notice = :failed(match e {
+      :not_saved(reason) => "Not taken back: {reason}"
+      :unfinished(reason) =>
+        "The file may have the old song, but saving didn't finish: {reason}. Press Ctrl-T again"
+    })
+
+    return
+  }
+
+  notice =
+    "Taken back: {restored.song_in(last.slot).title} replaces {@log.song_in(last.slot).title}"
+  @offers = Offers(restored, last.slot, @library.matches(""))
+  @slot = last.slot
+  @last_swap = none
+  @file = Frozen.of(file)
+  @log = Frozen.of(restored)
   @typed = ""
   @choice = 0
   @notice = :done(notice)

@@ -20,15 +20,21 @@ pub fn open_log(path: Path, gap: Size) -> (LogFile, Log) {
   (LogFile { path, text }, log)
 }
 
-// Brings the file up to date with the log that was read from it. It won't write over a change that
-// someone else has made.
+// Brings the file up to date with the log that was read from it.
 pub fn LogFile.saved_with(self, log: Log) -> LogFile {
   claim if succeeds { io.update returned _ }
   claim if succeeds { result.text == format.rewrite_log(@text, log) }
   claim before io.update(path, _, _, _) { identical(path, @path) }
   claim never uses files except [io.update, io.read]
 
-  text = format.rewrite_log(@text, log)
+  @overwritten_with(format.rewrite_log(@text, log))
+}
+
+// Puts back the very text that the file had earlier.
+pub fn LogFile.restored_to(self, earlier: LogFile) -> LogFile { @overwritten_with(earlier.text) }
+
+// This won't write over a change that someone else has made.
+fn LogFile.overwritten_with(self, text: Str) -> LogFile {
   io.update(@path, contents => {
     // A save that failed at its last sync has left the new text there, and may be tried again.
     is_ours = contents is some(bytes) and (bytes == @text.bytes or bytes == text.bytes)

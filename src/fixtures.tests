@@ -8,6 +8,7 @@ pub const up = "\x1b[A"
 pub const down = "\x1b[B"
 pub const escape = "\x1b"
 pub const ctrl_r = "\x12"
+pub const ctrl_t = "\x14"
 pub const ctrl_q = "\x11"
 
 // With a gap of 10 minutes, Nina Simone's two plays have a minute to spare.

@@ -217,6 +217,31 @@ pub fn Log.swap(edit self, at: Size, song: Id<Song>) {
   }
 }
 
+// The two logs have the same songs and breaks, apart from the song in slot `at`.
+pub spec fn Log.is_one_swap_from(self, earlier: Log, at: Size) -> Bool {
+  @gap == earlier.gap
+    and @slots.size == earlier.slots.size
+    and @has_song(at)
+    and earlier.has_song(at)
+    and every other in 0..@slots.size {
+      if other != at {
+        @slots[other].content == earlier.slots[other].content
+          and if @has_song(other) { @song_in(other) == earlier.song_in(other) }
+      }
+    }
+}
+
+// Undoes the swap in slot `at`, given the log from before it. Swapping the old song in wouldn't do,
+// since that may leave the fills at other lengths.
+pub fn Log.take_back(edit self, at: Size, earlier: Log) {
+  proved require @is_one_swap_from(earlier, at)
+
+  // A reload may have dropped the old song, so it gets a new id.
+  id = @songs.add(earlier.song_in(at))
+  @slots = earlier.slots
+  @slots[at].content = :song(id)
+}
+
 // `drift` is how much later than planned the hour ends, and is negative if it ends early.
 pub data Hour { top: Int, end: Int, drift: Int }
 

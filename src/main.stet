@@ -26,9 +26,10 @@ type Gap = Duration where it >= 0s, "can't be negative"
 // How long the program has to finish after a signal such as SIGTERM.
 const time_to_stop = 5s
 
-// Only a confirmed swap writes a file, and the log that it saves keeps the gap.
-claim never uses files except [files.read, LogFile.saved_with]
+// Only a confirmed swap, or taking one back, writes a file. A swap saves a log that keeps the gap.
+claim never uses files except [files.read, LogFile.saved_with, LogFile.restored_to]
 claim never uses LogFile.saved_with except [App.confirm_swap]
+claim never uses LogFile.restored_to except [App.take_back]
 claim before LogFile.saved_with(_, saved) { is_separated(saved) }
 
 // Takes over the terminal, runs the view until it ends, and then puts the terminal back.

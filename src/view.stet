@@ -27,6 +27,11 @@ pub fn show(edit app: App) {
 
   log_panel(edit app)
   picker.show(edit app)
+  if not app.is_confirming and ui.is_pressed(:char('t'), mods: :ctrl, help: "take back") {
+    app.take_back()
+    if app.notice is some(:done(_)) { ui.focus(log_name) }
+  }
+
   if ui.is_pressed(:char('r'), mods: :ctrl, help: "reload the library") { app.reload_library() }
   if ui.is_pressed(:char('q'), mods: :ctrl, help: "quit") { ui.quit() }
   match app.notice {

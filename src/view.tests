@@ -1,6 +1,6 @@
 // A Session runs the view with no terminal.
 import ./files
-import ./fixtures { ctrl_r, down, escape, news_log, up }
+import ./fixtures { ctrl_r, ctrl_t, down, escape, news_log, up }
 
 with Fs, Disk, FileInfo, FileControl = fixtures.disk()
 
@@ -667,4 +667,123 @@ test "a fill in the next hour counts toward the fills' total, but doesn't mend t
   var desk = news_desk(log: log)
   expect desk.dialog_for("bliss")
     .ends_with("; Fills shrink by 1:21; The 00:00 hour ends at 01:00:01, drift +0:01")
+}
+
+const four_songs = """
+  4:15 | Yes | Roundabout
+  4:50 | Blur | Tender
+  2:40 | Ash | Goldfinger
+  3:30 | Air | Remember
+  """
+
+fn four_song_desk(log: Str = news_log) -> Desk {
+  var desk = news_desk(log: log)
+  Fs.files["library.txt"] = copy four_songs.bytes
+  _ = desk.press(ctrl_r)
+  desk
+}
+
+test "Ctrl-T puts back the song, the fills and the file, and the next swap starts from those" {
+  var desk = four_song_desk()
+  at_first = desk.press(ctrl_t)
+  expect at_first.contains("No swap to take back")
+  screen = desk.press("tender\ry")
+  expect screen.contains("0:20 [Link]") and screen.contains("1:00 [Bed]")
+
+  taken_back = desk.press(ctrl_t)
+  expect taken_back == at_first.replace("No swap to take back", "Taken back: Spoon replaces Tender")
+  expect taken_back.contains("00:50:10 0:40 [Link]") and taken_back.contains("00:58:30 1:30 [Bed]")
+  expect desk.offered() == ["Roundabout", "Tender", "Goldfinger", "Remember"]
+  expect saved_log() == news_log
+
+  next = desk.press("roundabout\ry")
+  expect next.contains("00:50:25 +0:15 0:25 [Link]") and next.contains("00:58:30 1:30 [Bed]")
+}
+
+test "only the last swap can be taken back, and only once" {
+  var desk = four_song_desk()
+  _ = desk.press("tender\ry")
+  with_tender = saved_log()
+  screen = desk.press("goldfinger\ry{ctrl_t}")
+  expect screen.contains("Taken back: Tender replaces Goldfinger")
+  expect screen.contains("00:51:00 +0:50 0:20 [Link]")
+  expect screen.contains("00:59:00 +0:30 1:00 [Bed]")
+
+  again = desk.press(ctrl_t)
+  expect again.contains("No swap to take back") and again.contains("00:43:00 4:50 Blur Tender")
+  expect saved_log() == with_tender
+}
+
+test "the lines that a swap rewrote come back just as they were written" {
+  log = "{each("", "\u{feff}")}# Overnight\n{news_log}\n"
+    .replace("00:43:00 | 4:00 | Can | Spoon", "00:43:00|0:04:00|Can|Spoon")
+    .replace("| 0:40 |", "| 00:40 |")
+    .replace("\n", "\r\n")
+  var desk = four_song_desk(log)
+  expect desk.press("tender\ry{ctrl_t}").contains("Taken back") and saved_log() == log
+}
+
+test "Ctrl-T chooses the swap's slot, clears the search and gives the keys to the log" {
+  var desk = four_song_desk()
+  expect desk.press("{down.repeat(9)}roundabout\ry").contains("drift +1:15")
+  screen = desk.press("{up}ten{ctrl_t}")
+  expect screen.contains("Replace Sunflower at 01:03:00") and desk.app.typed.is_empty()
+  expect screen.contains("Type part of a title")
+  expect screen.contains("The 01:00 hour ends at 01:10:00, no drift")
+  expect desk.press(down).contains("Replace Porcelain at 01:06:00")
+}
+
+test "the slot of a swap that's taken back is scrolled into sight" {
+  lines = List.filled_by(100, at => "{time_text(180 * at)} | 3:00 | Band {at} | Tune {at}")
+  Fs.files["log.txt"] = copy lines.join("\n").bytes
+  var desk = Desk()
+  expect not desk.press("pink\ry\x1b[F").contains("00:00:00")
+  expect desk.app.slot == 99 and desk.press(ctrl_t).contains("00:00:00 3:00 Band 0 Tune 0")
+}
+
+test "a swap can be taken back after a reload and a cancelled swap, but not in the dialog" {
+  var desk = four_song_desk()
+  _ = desk.press("tender\ry")
+  with_tender = saved_log()
+  Fs.files["library.txt"] = copy "3:30 | Air | Remember".bytes
+  dialog = desk.press("{ctrl_r}remember\r{each("", ctrl_t)}")
+  expect dialog.contains("In 3:30 Remember") and desk.press(ctrl_t) == dialog
+  expect saved_log() == with_tender
+
+  _ = desk.press(each("n", escape))
+  expect desk.press(ctrl_t).contains("Taken back: Spoon replaces Tender")
+  expect desk.offered() == ["Remember"] and saved_log() == news_log
+  expect desk.press(ctrl_r).contains("00:43:00 4:00 Can Spoon")
+}
+
+test "taking back a swap doesn't write over someone else's change" {
+  var desk = four_song_desk()
+  _ = desk.press("tender\ry")
+  edited = "{saved_log()}\n# checked"
+  Fs.files["log.txt"] = copy edited.bytes
+  screen = desk.press(ctrl_t)
+  expect screen.contains("Not taken back: the log file has changed")
+  expect screen.contains("00:43:00 4:50 Blur Tender") and saved_log() == edited
+
+  _ = Fs.files.swap_remove("log.txt")
+  expect desk.press(ctrl_t).contains("Not taken back: the log file has changed")
+  expect not Fs.files.has("log.txt")
+}
+
+test "a Ctrl-T that takes nothing back leaves the slot, the search and the keys where they were" {
+  var desk = four_song_desk()
+  has_swap = each(false, true)
+  if has_swap { _ = desk.press("tender\ry") }
+  Fs.free_bytes = 0
+  screen = desk.press("{down.repeat(9)}r{down}{ctrl_t}")
+  expect screen.contains(if has_swap { "Not taken back: log.txt" } else { "No swap to take back" })
+  expect desk.app.slot == 10 and desk.app.typed == "r" and desk.app.choice == 1
+  _ = desk.press(up)
+  expect desk.app.slot == 10 and desk.app.choice == 0
+}
+
+test "the help line names Ctrl-T, and still has room for the other keys" {
+  var desk = Desk()
+  expect desk.press(each("", "moon"))
+    .ends_with("ctrl+t take back ctrl+r reload the library ctrl+q quit")
 }
