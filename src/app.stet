@@ -6,6 +6,7 @@ import ./log { Log }
 import ./search { Library, Offers }
 import ./separation { fits, is_separated }
 import ./song { Song }
+import ./times { time_text }
 
 pub type Notice = done(Text) | failed(Text)
 
@@ -240,7 +241,13 @@ pub fn App.take_back(edit self) {
   }
 
   var restored = copy @log.value
-  restored.take_back(last.slot, last.log.value)
+  restored.take_back(last.slot, last.log.value) catch pair {
+    artist = last.log.song_in(pair.later).artist
+    starts = [pair.earlier, pair.later].map(slot => time_text(@log.slots[slot].start)).join(" and ")
+    @notice = :failed("Not taken back: {artist} would be too close again, in the slots at {starts}")
+    return
+  }
+
   file = @file.restored_to(last.file.value) catch e {
     @notice = :failed(match e {
       :not_saved(reason) => "Not taken back: {reason}"

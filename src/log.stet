@@ -232,9 +232,12 @@ pub spec fn Log.is_one_swap_from(self, earlier: Log, at: Size) -> Bool {
 }
 
 // Undoes the swap in slot `at`, given the log from before it. Swapping the old song in wouldn't do,
-// since that may leave the fills at other lengths.
+// since that may leave the fills at other lengths. If the swap mended a pair of plays that were too
+// close, this fails with that Pair.
 pub fn Log.take_back(edit self, at: Size, earlier: Log) {
   proved require @is_one_swap_from(earlier, at)
+
+  if separation.first_clash(earlier) is some(pair) { fail pair }
 
   // A reload may have dropped the old song, so it gets a new id.
   id = @songs.add(earlier.song_in(at))

@@ -469,6 +469,17 @@ pub fn has_clash(log: Log, at: Size) -> Bool {
   false
 }
 
+// Returns two plays that are too close, or none if the log keeps the gap.
+pub fn first_clash(log: Log) -> Pair? {
+  claim match result {
+    some(pair) => are_too_close(log, pair.earlier, pair.later)
+    none => is_separated(log)
+  }
+
+  // No slot has this position, so none is left out.
+  repeats(log, log.slots.size).first_where(pair => shortfall(log, pair) > 0)
+}
+
 // A song that leaves the next fixed break where it is moves no later one.
 proof fn only_next_fixed_counts(log: Log, at: Size, slack: [Slack], next: Size?, length: Int) {
   require is_slack_after(log, at, slack)

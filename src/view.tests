@@ -787,3 +787,25 @@ test "the help line names Ctrl-T, and still has room for the other keys" {
   expect desk.press(each("", "moon"))
     .ends_with("ctrl+t take back ctrl+r reload the library ctrl+q quit")
 }
+
+test "a swap that mended two plays that were too close isn't taken back" {
+  var desk = Desk(gap: 661)
+
+  // One swap lengthens the rest between Nina Simone's plays, and the other replaces the second.
+  (keys, later) = each((down, "00:00:12"), (down.repeat(4), "00:00:00"))
+  _ = desk.press("{keys}pink\ry")
+  mended = saved_log()
+  screen = desk.press(ctrl_t)
+  expect screen.contains(
+    "Not taken back: Nina Simone would be too close again, in the slots at 23:45:00 and {later}"
+  )
+  expect saved_log() == mended and not screen.contains("!")
+
+  // The swap after it can be.
+  expect desk.press("{up}marquee\ry{ctrl_t}").contains("Taken back") and saved_log() == mended
+}
+
+test "a swap is taken back if that leaves two plays exactly the gap apart" {
+  var desk = Desk(gap: 660)
+  expect desk.press("{down}pink\ry{ctrl_t}").contains("Taken back: Vitamin C replaces Pink Moon")
+}
