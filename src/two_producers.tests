@@ -1,7 +1,7 @@
 // Runs two copies of the real main on one simulated machine.
 import extra/tui
 import server/scenarios { HostProcess, becomes_true, read_file, start_command }
-import ./fixtures { down }
+import ./fixtures { ctrl_t, down }
 import ./main
 
 fn shows(process: HostProcess, text: Str) -> Bool {
@@ -32,5 +32,29 @@ test "when two producers swap at once, one is saved and the other is told" with 
 
     expect shows(winner, "Saved: ") and shows(loser, "has changed")
     expect read_file("log.txt") == expected
+  })
+}
+
+test "when one producer takes back as another swaps, just one is saved" with scenarios {
+  station = [("log.txt", fixtures.log_text.bytes), ("library.txt", fixtures.library_text.bytes)]
+  scenarios.run(main.main, autostart: false, files: station, () => {
+    first = start_command("log.txt library.txt --gap 10m", has_terminal: true)
+    first.type_text("{down}pink\ry")
+    expect becomes_true(5s, () => shows(first, "Saved: "))
+    second = start_command("log.txt library.txt --gap 10m", has_terminal: true)
+    second.type_text("{down}{down}marquee\r")
+    expect becomes_true(5s, () => shows(second, "Swap the song"))
+
+    // Ctrl-T comes at the same time as the y, or once that swap is saved.
+    second.type_text("y")
+    if each(false, true) { expect becomes_true(5s, () => shows(second, "Saved: ")) }
+    first.type_text(ctrl_t)
+    expect becomes_true(5s, () => shows(first, "aken back: ") and shows(second, "aved: "))
+    if shows(first, "Taken back: ") {
+      expect shows(second, "has changed") and read_file("log.txt") == fixtures.log_text
+    } else {
+      expect shows(first, "has changed") and shows(second, "Saved: ")
+      expect read_file("log.txt")?.contains("Pink Moon\n23:53:12 | 4:00 | Television") == true
+    }
   })
 }

@@ -243,6 +243,15 @@ test "a swap that's in the file isn't called not saved, though the last sync fai
   expect Fs.files["log.txt"] == fixtures.swapped_text and not screen.contains("Not saved")
 }
 
+fn fail_at(step: Int, fault: Str) {
+  match fault {
+    "one call" => Fs.failing_calls = [step]
+    "all calls" => Fs.failing_calls = List.filled_by(50, at => if at == 0 { step } else { 0 })
+    "syncs" => Fs.syncs_before_failure = step
+    else => Fs.free_bytes = 10 * step
+  }
+}
+
 test "whichever step of a save fails, what the screen says of the file is true" {
   set_time_limit(120s)
   var desk = Desk()
@@ -256,13 +265,7 @@ test "whichever step of a save fails, what the screen says of the file is true" 
 
   step = each(0..30)
   fault = each("one call", "all calls", "syncs", "space")
-  match fault {
-    "one call" => Fs.failing_calls = [step]
-    "all calls" => Fs.failing_calls = List.filled_by(50, at => if at == 0 { step } else { 0 })
-    "syncs" => Fs.syncs_before_failure = step
-    else => Fs.free_bytes = 10 * step
-  }
-
+  fail_at(step, fault)
   screen = desk.press("{down}pink\ry")
   text = Fs.files["log.txt"]
   if screen.contains("Not saved") {
@@ -808,4 +811,77 @@ test "a swap that mended two plays that were too close isn't taken back" {
 test "a swap is taken back if that leaves two plays exactly the gap apart" {
   var desk = Desk(gap: 660)
   expect desk.press("{down}pink\ry{ctrl_t}").contains("Taken back: Vitamin C replaces Pink Moon")
+}
+
+test "a swap that isn't saved leaves the one before it to be taken back" {
+  var desk = Desk()
+  _ = desk.press("{down}pink\ry")
+  Fs.syncs_before_failure = 0
+  expect desk.press("{down}marquee\ry").contains("Not saved")
+  Fs.syncs_before_failure = none
+  expect desk.press(ctrl_t).contains("Taken back: Vitamin C replaces Pink Moon")
+  expect saved_log() == fixtures.log_text
+}
+
+test "a swap whose save didn't finish has to be made again before Ctrl-T takes it back" {
+  var desk = Desk()
+  _ = desk.press("{down}pink\ry")
+  Fs.syncs_before_failure = 1
+  expect desk.press("{down}marquee\ry").contains("The file may have the swap")
+  Fs.syncs_before_failure = none
+  with_both = saved_log()
+  expect desk.press(ctrl_t).contains("Not taken back: the log file has changed")
+  expect saved_log() == with_both
+
+  expect desk.press("marquee\ry{ctrl_t}").contains("Taken back: Mannequin replaces Marquee Moon")
+  expect saved_log() == fixtures.swapped_text
+}
+
+test "whichever step of taking back fails, the screen is true, and Ctrl-T can be tried again" {
+  set_time_limit(120s)
+  var desk = Desk()
+  _ = desk.press("{down}pink\ry")
+
+  // An earlier try may have left the old song in the file.
+  if each(false, true) {
+    Fs.syncs_before_failure = 1
+    _ = desk.press(ctrl_t)
+    Fs.syncs_before_failure = none
+  }
+
+  step = each(0..30)
+  fault = each("one call", "all calls", "syncs", "space")
+  fail_at(step, fault)
+  screen = desk.press(ctrl_t)
+  if screen.contains("Taken back:") {
+    expect saved_log() == fixtures.log_text
+    return
+  }
+
+  // The steps reach past the end of the save.
+  expect step < 29 and screen.contains("23:49:00 4:12 Nick Drake Pink Moon")
+  if screen.contains("Not taken back: ") {
+    expect saved_log() == fixtures.swapped_text
+  } else {
+    expect screen.contains("The file may have the old song")
+    expect saved_log() == fixtures.log_text
+      or (saved_log() == fixtures.swapped_text and fault == "all calls")
+  }
+
+  Fs.failing_calls = []
+  Fs.syncs_before_failure = none
+  Fs.free_bytes = 1000
+  expect desk.press(ctrl_t).contains("Taken back: Vitamin C replaces Pink Moon")
+  Disk.restart(step)
+  expect saved_log() == fixtures.log_text
+}
+
+test "a power cut leaves the swap or the old log, and the old once it's called taken back" {
+  var desk = Desk()
+  _ = desk.press("{down}pink\ry")
+  Disk.power_loss_after = each(0..12)
+  is_taken_back = desk.press(ctrl_t).contains("Taken back:")
+  Disk.restart(each(0..10))
+  expect saved_log() == fixtures.log_text
+    or (saved_log() == fixtures.swapped_text and not is_taken_back)
 }
