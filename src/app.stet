@@ -212,9 +212,10 @@ pub fn App.confirm_swap(edit self) {
   var swapped = copy @log.value
   swapped.swap(@slot, @offers.songs[@choice]) catch _ { panic("an offer fits") }
   file = @file.saved_with(swapped) catch e {
+    if e is :unfinished(_, in_doubt) { @file = Frozen.of(in_doubt) }
     @notice = :failed(match e {
       :not_saved(reason) => "Not saved: {reason}"
-      :unfinished(reason) =>
+      :unfinished(reason, _) =>
         "The file may have the swap, but saving didn't finish: {reason}. Make the same swap again"
     })
 
@@ -249,9 +250,10 @@ pub fn App.take_back(edit self) {
   }
 
   file = @file.restored_to(last.file.value) catch e {
+    if e is :unfinished(_, in_doubt) { @file = Frozen.of(in_doubt) }
     @notice = :failed(match e {
       :not_saved(reason) => "Not taken back: {reason}"
-      :unfinished(reason) =>
+      :unfinished(reason, _) =>
         "The file may have the old song, but saving didn't finish: {reason}. Press Ctrl-T again"
     })
 

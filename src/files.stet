@@ -6,11 +6,19 @@ import ./song { Song }
 
 pub data Failure { message: Text }
 
-// Why a save failed, and whether the file may have the new log all the same.
-pub type SaveFailure = not_saved(Text) | unfinished(Text)
+// Why a save failed, and whether the file may have the new log all the same. If so, the next try
+// should use this LogFile.
+pub type SaveFailure = not_saved(Text) | unfinished(Text, LogFile)
 
-// `text` is what the file held when this program last read or wrote it.
-pub type LogFile { path: Path, text: Text }
+pub type LogFile {
+  path: Path,
+  // What the file held when this program last read or saved it.
+  text: Text,
+  // False if that save found that someone else had already put the text there.
+  is_own: Bool = false,
+  // What this program may have written since, in a save that didn't finish.
+  unfinished: Text? = none,
+}
 
 pub fn open_log(path: Path, gap: Size) -> (LogFile, Log) {
   claim if succeeds { result.1.slots.size > 0 and result.1.gap == gap }
@@ -31,27 +39,36 @@ pub fn LogFile.saved_with(self, log: Log) -> LogFile {
 }
 
 // Puts back the very text that the file had earlier.
-pub fn LogFile.restored_to(self, earlier: LogFile) -> LogFile { @overwritten_with(earlier.text) }
+pub fn LogFile.restored_to(self, earlier: LogFile) -> LogFile {
+  if not @is_own {
+    fail SaveFailure.not_saved("someone else had already made the same swap")
+  }
+
+  @overwritten_with(earlier.text)
+}
 
 // This won't write over a change that someone else has made.
 fn LogFile.overwritten_with(self, text: Str) -> LogFile {
+  var is_own = false
   io.update(@path, contents => {
     // A save that failed at its last sync has left the new text there, and may be tried again.
-    is_ours = contents is some(bytes) and (bytes == @text.bytes or bytes == text.bytes)
-    if not is_ours {
+    is_unchanged = contents is some(bytes) and bytes == @text.bytes
+    if not (is_unchanged or (contents is some(found) and found == text.bytes)) {
       fail SaveFailure.not_saved("the log file has changed. Quit and open it again")
     }
 
+    is_own = is_unchanged or @unfinished == text
     copy text.bytes
   }) catch io.Error(e) {
     // The error doesn't say whether the new file had taken the old one's place.
     reason = "{e.unquoted()}"
-    left = io.read(@path) catch _ { fail SaveFailure.unfinished(reason) }
-    if left == text.bytes { fail SaveFailure.unfinished(reason) }
+    in_doubt = LogFile { ..self, unfinished: if is_own { text } else { @unfinished } }
+    left = io.read(@path) catch _ { fail SaveFailure.unfinished(reason, in_doubt) }
+    if left == text.bytes { fail SaveFailure.unfinished(reason, in_doubt) }
     fail SaveFailure.not_saved(reason)
   }
 
-  LogFile { path: @path, text }
+  LogFile { path: @path, text, is_own }
 }
 
 pub fn read_library(path: Path) -> List<Song> {

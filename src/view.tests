@@ -885,3 +885,49 @@ test "a power cut leaves the swap or the old log, and the old once it's called t
   expect saved_log() == fixtures.log_text
     or (saved_log() == fixtures.swapped_text and not is_taken_back)
 }
+
+test "a swap that someone else had made first is their change, and isn't taken back" {
+  var desk = Desk(), other = Desk()
+  _ = desk.press(down)
+
+  // Nor does a try of this desk's make it its own, whether it fails before theirs or after.
+  failure = each("none", "before", "after")
+  if failure == "before" {
+    Fs.syncs_before_failure = 0
+    expect desk.press("pink\ry").contains("Not saved")
+    Fs.syncs_before_failure = none
+  }
+
+  _ = other.press("{down}pink\ry")
+  if failure == "after" {
+    Fs.syncs_before_failure = 0
+    expect desk.press("pink\ry").contains("The file may have the swap")
+    Fs.syncs_before_failure = none
+  }
+
+  expect desk.press("pink\ry").contains("Saved: Pink Moon")
+  expect desk.press(ctrl_t).contains("Not taken back: someone else had already made the same swap")
+  expect saved_log() == fixtures.swapped_text
+
+  // The swap after it is this desk's own.
+  expect desk.press("marquee\ry{ctrl_t}").contains("Taken back: Pink Moon replaces Marquee Moon")
+  expect saved_log() == fixtures.swapped_text
+}
+
+test "a swap that took several tries to save is taken back, whichever step of them failed" {
+  set_time_limit(120s)
+  var desk = Desk()
+  _ = desk.press(down)
+  Fs.syncs_before_failure = 1
+  expect desk.press("pink\ry").contains("The file may have the swap")
+  Fs.syncs_before_failure = none
+
+  fail_at(each(0..15), "all calls")
+  if not desk.press("pink\ry").contains("Saved:") {
+    Fs.failing_calls = []
+    expect desk.press("pink\ry").contains("Saved:")
+  }
+
+  Fs.failing_calls = []
+  expect desk.press(ctrl_t).contains("Taken back") and saved_log() == fixtures.log_text
+}
