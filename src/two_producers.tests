@@ -45,10 +45,10 @@ test "when one producer takes back as another swaps, just one is saved" with sce
     second.type_text("{down}{down}marquee\r")
     expect becomes_true(5s, () => shows(second, "Swap the song"))
 
-    // Ctrl-T comes at the same time as the y, or once that swap is saved.
-    second.type_text("y")
-    if each(false, true) { expect becomes_true(5s, () => shows(second, "Saved: ")) }
+    // The y comes at the same time as Ctrl-T, or once that has been saved.
     first.type_text(ctrl_t)
+    if each(false, true) { expect becomes_true(5s, () => shows(first, "Taken back: ")) }
+    second.type_text("y")
     expect becomes_true(5s, () => shows(first, "aken back: ") and shows(second, "aved: "))
     if shows(first, "Taken back: ") {
       expect shows(second, "has changed") and read_file("log.txt") == fixtures.log_text
