@@ -4,7 +4,7 @@ import random { Rng }
 import system { FakeDisk }
 import extra/term_ui as ui
 import ./app { App }
-import ./fixtures { ctrl_r, down, escape, up }
+import ./fixtures { ctrl_r, ctrl_t, down, escape, up }
 import ./view
 
 with Fs, Disk, FileInfo, FileControl = FakeDisk.new()
@@ -21,6 +21,8 @@ data Station {
   plays: List<Track>,
   library: List<Track>,
   slot: Size = 0,
+  // The last swap's slot, and the plays before it.
+  last_swap: (Size, List<Track>)? = none,
 }
 
 const slot_count = 7
@@ -108,6 +110,20 @@ fn Station.fits(self, track: Track) -> Bool {
   }
 
   true
+}
+
+// Returns how the screen's message begins.
+fn Station.take_back(edit self) -> Text {
+  (slot, plays) = @last_swap else return "No swap to take back"
+  for at in 0..slot_count {
+    if is_too_close(plays, at, @gap) { return "Not taken back: " }
+  }
+
+  message = "Taken back: {plays[slot].title} replaces {@plays[slot].title}"
+  @slot = slot
+  @plays = plays
+  @last_swap = none
+  message
 }
 
 // A swap has to keep the comments, the blank lines and the line endings.
@@ -222,9 +238,9 @@ test "the screen and the file agree with a plain model, through moves, reloads a
   var app = App.open("log.txt", "library.txt", station.gap), session = ui.Session.new((80, 32))
   _ = press(edit session, edit app, "")
 
-  for round in ["b", "c", "d", "e"] {
+  for round in ["b", "c", "d", "e", "f"] {
     // The slot is chosen after the typing, so the search has to follow it.
-    typed = ["", "moon", "rain"][rng.below(3)]
+    var typed = ["", "moon", "rain"][rng.below(3)]
     slot = rng.below(slot_count)
     arrows = up.repeat(max(station.slot - slot, 0)) + down.repeat(max(slot - station.slot, 0))
     station.slot = slot
@@ -233,6 +249,16 @@ test "the screen and the file agree with a plain model, through moves, reloads a
       station.library = station.library[3..] + random_tracks(3, round, edit rng)
       station.write_library()
       screen = press(edit session, edit app, ctrl_r)
+    }
+
+    for _ in 0..rng.below(3) {
+      message = station.take_back()
+      screen = press(edit session, edit app, ctrl_t)
+      expect screen.contains(message)
+      if message.starts_with("Taken back") {
+        typed = ""
+        screen = press(edit session, edit app, "\t")
+      }
     }
 
     station.expect_log(screen)
@@ -245,6 +271,7 @@ test "the screen and the file agree with a plain model, through moves, reloads a
       track = offers[choice]
       dialog = press(edit session, edit app, "{down.repeat(choice)}\r")
       station.expect_dialog(dialog, track)
+      station.last_swap = (station.slot, station.plays)
       station.plays = station.swapped(track)
       screen = press(edit session, edit app, "y")
       expect screen.contains("Saved: {track.title}")

@@ -331,6 +331,7 @@ table Step | keys: Str {
   yes      | "y"
   reload   | ctrl_r
   back     | escape
+  undo     | ctrl_t
   swap     | "\r\ry"
 }
 

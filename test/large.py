@@ -3,7 +3,7 @@
 import time
 from pathlib import Path
 
-from pty_driver import Program
+from pty_driver import TAKE_BACK, Program
 
 SLOTS = 12_000
 SONGS = 100_000
@@ -34,6 +34,8 @@ with Program("log.txt", "library.txt", "--gap", "2h") as program:
         ("\x15pink\r", "Swap the song"),
         ("y", "drift +0:12"),
         ("\x12", "100,003 songs"),
+        (TAKE_BACK, "Taken back: Song 0 replaces Pink Moon"),
+        ("pink\ry", "Saved: Pink Moon replaces Song 0"),
     ]:
         began = time.monotonic()
         program.press(keys, expected) if keys else program.wait_for(expected)

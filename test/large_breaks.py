@@ -1,9 +1,9 @@
 #!/usr/bin/env python3
-"""Swaps a song in a month-long log that has a fill and the news in every hour."""
+"""Swaps two songs, and takes one back, in a month-long log with hourly fills and news."""
 import time
 from pathlib import Path
 
-from pty_driver import DOWN, Program
+from pty_driver import DOWN, TAKE_BACK, Program
 
 HOURS = 720
 SONGS = 100_000
@@ -39,6 +39,8 @@ with Program("log.txt", "library.txt", "--gap", "2h") as program:
         ("\x15pink\r", "Fills shrink by 0:12"),
         ("y", "Saved: Pink Moon"),
         (DOWN * 14, "A break can't be swapped"),
+        (DOWN * 2 + "song 99998\ry", "Saved: Song 99998"),
+        (TAKE_BACK, "Taken back: Song 15 replaces Song 99998"),
     ]:
         began = time.monotonic()
         program.press(keys, expected) if keys else program.wait_for(expected)

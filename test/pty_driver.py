@@ -10,6 +10,7 @@ import termios
 
 DOWN = "\x1b[B"
 REDRAW = "\x0c"
+TAKE_BACK = "\x14"
 QUIT = "\x11"
 
 
