@@ -40,7 +40,13 @@ pub type App {
   claim @library.is_loaded_in(@log.value)
   claim @offers == Offers(@log.value, @slot, @library.matches(@typed))
 
+  // Since the last swap, nothing else in the log has changed.
   claim if @last_swap is some(last) { @log.is_one_swap_from(last.log.value, last.slot) }
+
+  // Moving, searching, reloading and cancelling don't lose the chance to take it back.
+  claim every method except [confirm_swap, take_back] {
+    identical(@last_swap, old @last_swap) and identical(@file, old @file)
+  }
 
   // The gap stays the one that it was opened with.
   claim every method { @log.gap == (old @log).gap }
@@ -69,6 +75,7 @@ pub type App {
 
 pub fn App.open(log_path: Path, library_path: Path, gap: Size) -> App {
   claim if succeeds { result.log.gap == gap }
+  claim if succeeds { result.last_swap is none }
   claim if succeeds {
     any files.read_library(_) returned songs { result.library.lists(result.log.value, songs) }
   }
@@ -208,6 +215,16 @@ pub fn App.confirm_swap(edit self) {
 
   claim @slot == old @slot and not @is_confirming
 
+  // A swap that's saved becomes the one to take back, and one that isn't leaves the one before it.
+  claim if LogFile.saved_with returned _ {
+    @last_swap is some(last)
+      and last.slot == @slot
+      and identical(last.log, old @log)
+      and identical(last.file, old @file)
+  } else {
+    identical(@last_swap, old @last_swap) and @file.text == (old @file).text
+  }
+
   @is_confirming = false
   var swapped = copy @log.value
   swapped.swap(@slot, @offers.songs[@choice]) catch _ { panic("an offer fits") }
@@ -235,6 +252,39 @@ pub fn App.confirm_swap(edit self) {
 // As with a swap, the screen takes the old log only once the file has it.
 pub fn App.take_back(edit self) {
   require not @is_confirming
+
+  // There's one save if there's a swap to take back and the log kept the gap before it, or else
+  // none.
+  claim LogFile.restored_to.calls.size
+    == if old @last_swap is some(last) and is_separated(last.log.value) { 1 } else { 0 }
+  claim before LogFile.restored_to(file, earlier) {
+    identical(file, (old @file).value)
+      and old @last_swap is some(last)
+      and identical(earlier, last.file.value)
+      and is_separated(last.log.value)
+  }
+
+  // The screen says "Taken back" just if that save succeeded. The log and its text are then as they
+  // were before the swap, which can't be taken back again. Otherwise only the message changes.
+  claim (@notice is some(:done(_))) == (LogFile.restored_to returned _)
+  claim if @notice is some(:done(_)) {
+    old @last_swap is some(last)
+      and @log.is_same_as(last.log.value)
+      and @file.text == last.file.text
+      and @slot == last.slot
+      and @typed == ""
+      and @last_swap is none
+  } else {
+    identical(@log, old @log)
+      and identical(@last_swap, old @last_swap)
+      and @file.text == (old @file).text
+      and @slot == old @slot
+      and @typed == old @typed
+      and @choice == old @choice
+  }
+
+  // Whatever the old log was like, no artist is left too close.
+  claim if @notice is some(:done(_)) { is_separated(@log.value) }
 
   last = @last_swap else {
     @notice = :failed("No swap to take back")

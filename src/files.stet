@@ -13,7 +13,7 @@ pub type SaveFailure = not_saved(Text) | unfinished(Text, LogFile)
 pub type LogFile {
   path: Path,
   // What the file held when this program last read or saved it.
-  text: Text,
+  pub readonly text: Text,
   // False if that save found that someone else had already put the text there.
   is_own: Bool = false,
   // What this program may have written since, in a save that didn't finish.
@@ -40,6 +40,11 @@ pub fn LogFile.saved_with(self, log: Log) -> LogFile {
 
 // Puts back the very text that the file had earlier.
 pub fn LogFile.restored_to(self, earlier: LogFile) -> LogFile {
+  claim if succeeds { io.update returned _ }
+  claim if succeeds { result.text == earlier.text }
+  claim before io.update(path, _, _, _) { identical(path, @path) and @is_own }
+  claim never uses files except [io.update, io.read]
+
   if not @is_own {
     fail SaveFailure.not_saved("someone else had already made the same swap")
   }

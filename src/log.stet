@@ -231,11 +231,38 @@ pub spec fn Log.is_one_swap_from(self, earlier: Log, at: Size) -> Bool {
     }
 }
 
+// The two logs have the same songs, breaks, lengths, airtimes and plan. A song's id may differ.
+pub spec fn Log.is_same_as(self, other: Log) -> Bool {
+  @gap == other.gap and @slots.size == other.slots.size and every at, slot in @slots {
+    was = other.slots[at]
+    slot.start == was.start
+      and slot.length == was.length
+      and slot.planned_start == was.planned_start
+      and slot.planned_end == was.planned_end
+      and if other.has_song(at) {
+        @has_song(at) and @song_in(at) == other.song_in(at)
+      } else {
+        slot.content == was.content
+      }
+  }
+}
+
 // Undoes the swap in slot `at`, given the log from before it. Swapping the old song in wouldn't do,
 // since that may leave the fills at other lengths. If the swap mended a pair of plays that were too
 // close, this fails with that Pair.
 pub fn Log.take_back(edit self, at: Size, earlier: Log) {
   proved require @is_one_swap_from(earlier, at)
+  claim succeeds == is_separated(earlier)
+  claim if succeeds {
+    @is_same_as(earlier) and is_separated(self)
+  } else {
+    identical(self, old self)
+  }
+
+  // The library's songs stay.
+  claim every id: Id<Song> {
+    if (old @songs).has(id) { @songs.has(id) and @songs.at(id) == (old @songs).at(id) }
+  }
 
   if separation.first_clash(earlier) is some(pair) { fail pair }
 
