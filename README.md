@@ -15,8 +15,14 @@ Press Down, type `moon`, and press Enter and then `y`.
 | Enter, then `y` | Swap in the chosen song, and save the log |
 | Esc | Cancel, or clear the search and go back to the log |
 | Tab | Move between the log and the search, keeping what's typed |
+| Ctrl-T | Take back the last swap, and save the log |
 | Ctrl-R | Read the library again, after it has been edited |
 | Ctrl-Q | Quit |
+
+## Taking back a swap
+Ctrl-T puts the old song back, whether or not it's in the library, and gives each fill the length that it had. The file is then byte for byte what it was before the swap. Only the last swap since the log was opened can be taken back, and only once.
+
+It's refused if someone else has changed the log file. It's also refused if the swap mended two plays that were too close, since they'd be too close again.
 
 ## The files
 Both are UTF-8 text, and may have blank lines and comments that begin with `#`. The log has a line for each slot, on a 24-hour clock, and may run past midnight. Each slot has to start when the one before it ends.
@@ -56,20 +62,22 @@ These hold for every log, library and gap:
 - The later fills take up a swap's change in length, nearest first and as far as their limits allow, and what's left moves the slots that follow. No swap moves a fixed break.
 - The screen opens with the `--gap` that was given, rounded up to a whole second, and no key changes it.
 - Every song in the list would leave all plays by one artist at least the gap apart, through the whole log and with the fills' new lengths, and would move no fixed break. A log is saved only if that's so.
-- The search is given the whole library as it was last read, with no limit on its matches. The list has just those that would keep the gap and move no fixed break, apart from the slot's own, in the search's order. On a break, nothing is listed or held back. That stays so for the chosen slot and what's typed after every move, reload and swap.
+- The search is given the whole library as it was last read, with no limit on its matches. The list has just those that would keep the gap and move no fixed break, apart from the slot's own, in the search's order. On a break, nothing is listed or held back. That stays so for the chosen slot and what's typed after every move, reload and swap, and after taking one back.
 - The held-back count is exactly the number of matches that would break the gap or move a fixed break, apart from the slot's own. The reason is about the best of them, and the slots, the length and the time late or early that it refers to are right.
 - A play has a `!` just if it's too close to another by its artist.
 - A confirmed swap tries one save, which has the dialog's song in the chosen slot. The screen takes that log, and says that it's saved, just if the save succeeded.
+- Taking back tries one save, of the text that the program had from before the last saved swap, unless there's no such swap or the log had plays too close before it. The screen reports success just if that save succeeded. Every song, break, length and airtime is then as it was before the swap, its slot is chosen, the search is empty, and there's no swap left to take back. Otherwise the log, the slot and the search stay as they are, and so does the chance to take it back.
+- Moving, searching, reloading, or a swap that's cancelled or not saved, doesn't change which swap would be taken back.
 - Nothing else writes a file, or changes a slot's song, length or airtime, not even reloading the library.
 - A slot's hour is the one that it started in when the log was opened. The hour ends when its last slot does, and the drift is how far that end has moved. A swap changes it by exactly what the hour's later fills leave of the change in length.
 - The hour's end, its drift and the fills' total that are worked out for the dialog are those that the swap then gives.
 
 ## Where the proofs stop
 All of this is only tested:
-- **The files.** The proofs begin with the songs and breaks that were read, and end with the log that's handed over to be saved. Reading the text and writing it back are tested, including after a full disk, a failed sync, a power cut or another person's edit.
+- **The files.** The proofs begin with the songs and breaks that were read, and end with the log or the old text that's handed over to be saved. Reading the text and writing it back are tested, including after a full disk, a failed sync, a power cut or another person's edit. So it's only tested that the file itself is byte for byte as it was after Ctrl-T, and that nobody else's change is written over. Two copies of this program take turns to save, but an editor's save in the instant between the check and the new file taking its place can be lost.
 - **Names.** The proofs take as given which spellings count as one artist or one song.
 - **Matching.** Which names match what's typed, how they rank and which letters are lit comes from the `extra/fuzzy` library. Its matches are compared with a plain search of 600 songs.
-- **The screen.** The proofs cover what's worked out, but of what's drawn, only the `!` marks, the number of songs listed and the dialog's new song. So the wording of the reasons, a break's row and the dialog's lines on the fills and the hour are only tested. The proofs don't cover which key does what, what's said after a failed save, or the terminal library that carries the state from key to key. Random sessions of moves, searches, reloads and swaps, with and without breaks, compare the screen and the saved file with a plain model.
+- **The screen.** The proofs cover what's worked out, but of what's drawn, only the `!` marks, the number of songs listed and the dialog's new song. So the wording of the reasons, a break's row and the dialog's lines on the fills and the hour are only tested. The proofs don't cover which key does what, what's said after a failed save or of taking back, or the terminal library that carries the state from key to key. Random sessions of moves, searches, reloads, swaps and Ctrl-T, with and without breaks, compare the screen and the saved file with a plain model.
 - **Size.** Two scripts run the built program on 12,000 slots and 100,000 songs, one with a fill and a fixed break in every hour.
 
 The program isn't proved never to panic. Positions in lists and arithmetic are checked as it runs, and a panic undoes that key on the screen.
