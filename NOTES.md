@@ -45,6 +45,6 @@
 - If Ctrl-T has no swap to take back, or is refused, or its save fails, only the message changes. It can be tried again.
 - Ctrl-T is refused if the log file has changed, even by a later swap whose save didn't finish. A file that's already just as it was before the swap counts as taken back.
 - If Ctrl-T's save fails with the old song already in the file, or the file can't be read to tell, the screen says that the file may have the old song. If the file has it, swaps are refused as if the file had changed, until Ctrl-T has been tried again.
-- A swap that someone else had already made in the file is called saved. It's their change, so Ctrl-T won't take it back.
+- A swap that someone else had already made in the file is called saved. It's their change, so Ctrl-T won't take it back. If an earlier try at that swap may have written it, it counts as this program's own.
 - A library that can't be read at Ctrl-R is reported, and the one before it stays in use.
 - The exit code is 0 after Ctrl-Q, 130 after Ctrl-C, 1 for a bad file or no terminal, and 2 for a bad command line.
