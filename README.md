@@ -22,7 +22,7 @@ Press Down, type `moon`, and press Enter and then `y`.
 ## Taking back a swap
 Ctrl-T puts the old song back, whether or not it's in the library, and gives each fill the length that it had. The file is then byte for byte what it was before the swap. Only the last swap since the log was opened can be taken back, and only once.
 
-It's refused if someone else has changed the log file. It's also refused if the swap mended two plays that were too close, since they'd be too close again.
+It's refused if someone else has changed the log file, or had made the same swap first. It's also refused if the swap mended two plays that were too close, since they'd be too close again.
 
 ## The files
 Both are UTF-8 text, and may have blank lines and comments that begin with `#`. The log has a line for each slot, on a 24-hour clock, and may run past midnight. Each slot has to start when the one before it ends.
@@ -56,28 +56,39 @@ Two artists are the same if their names differ only in case, accents, those mark
 Ignoring case and accents also takes in a few variant characters, such as "æ" for "ae" and ′ for `'` (see NOTES.md). The search finds a name by any spelling that counts as the same. Nothing more is guessed. "BB King" and "B.B. King" are different artists, as are "The Cure" and "Cure", and "A" and "A feat. B". Names are shown and saved exactly as their file spells them.
 
 ## What's proved
-These hold for every log, library and gap:
-- Each slot, song or break, starts exactly when the one before it ends. A song's slot is as long as its song, and a fill is within its limits.
-- A swap changes no other slot's song, and no break's name or kind. Its slot and the earlier ones keep their times, and a song of equal length changes no airtime.
-- The later fills take up a swap's change in length, nearest first and as far as their limits allow, and what's left moves the slots that follow. No swap moves a fixed break.
-- The screen opens with the `--gap` that was given, rounded up to a whole second, and no key changes it.
-- Every song in the list would leave all plays by one artist at least the gap apart, through the whole log and with the fills' new lengths, and would move no fixed break. A log is saved only if that's so.
-- The search is given the whole library as it was last read, with no limit on its matches. The list has just those that would keep the gap and move no fixed break, apart from the slot's own, in the search's order. On a break, nothing is listed or held back. That stays so for the chosen slot and what's typed after every move, reload and swap, and after taking one back.
-- The held-back count is exactly the number of matches that would break the gap or move a fixed break, apart from the slot's own. The reason is about the best of them, and the slots, the length and the time late or early that it refers to are right.
-- A play has a `!` just if it's too close to another by its artist.
-- A confirmed swap tries one save, which has the dialog's song in the chosen slot. The screen takes that log, and says that it's saved, just if the save succeeded.
-- Taking back tries one save, of the text that the program had from before the last saved swap, unless there's no such swap or the log had plays too close before it. The screen reports success just if that save succeeded. Every song, break, length and airtime is then as it was before the swap, its slot is chosen, the search is empty, and there's no swap left to take back. Otherwise the log, the slot and the search stay as they are, and so does the chance to take it back.
+These hold for every log, library and gap. They're about what the program works out. Reading and writing the files, and nearly all of the drawing, are only tested, as the next section says.
+
+**Airtimes**
+- Each slot starts exactly when the one before it ends. A song's slot is as long as its song, and a fill is within its limits.
+- A swap changes no other slot's song, and no break's name or kind. Its slot and the earlier ones keep their start times. A song of equal length changes no airtime.
+- The later fills take up a swap's change in length, nearest first and as far as their limits allow. What's left moves the slots that follow. No swap moves a fixed break.
+- A slot belongs to the hour that it started in when the log was opened. That hour ends when its last slot does, and the drift is how far that end has moved since.
+- The hour's end, the drift and the change to the fills that are worked out before a swap are those that the swap then gives.
+
+**The list**
+
+A song *fits* a slot if swapping it in would move no fixed break, and would leave each artist's plays at least the gap apart through the whole log. The gap runs from the end of one play to the start of the next.
+- The gap is the `--gap` that was given, rounded up to a whole second. No key changes it.
+- The whole library is searched. The list has every match that fits, in the search's order, and nothing else. The slot's own song is left out, and a break has no list.
+- The held-back count is exactly the number of matches that don't fit, apart from the slot's own song. On a break, none is held back. The reason is a true one for the best of them, with the right slots and lengths.
+- The list and that count are up to date after every move, search, reload and swap, and after taking one back.
+- A play has a `!` if it's too close to another by its artist, and not otherwise.
+
+**Swapping and taking back**
+- Only confirming a swap, or taking one back, writes a file or changes a slot's song, length or airtime. Reloading the library doesn't.
+- Confirming tries one save, with the dialog's song in the chosen slot, and that song fits. If the save succeeds, the swap is made and reported as saved. If not, the log on the screen stays as it was.
+- Taking back tries one save, of the file's text from before the last saved swap. It doesn't try if there's no such swap, or if two plays would be too close again.
+- If that save succeeds, the swap is reported as taken back, and every song, break, length and airtime is as it was before it. Its slot is chosen, the search is empty, and there's no swap left to take back. Otherwise all of those stay as they are.
 - Moving, searching, reloading, or a swap that's cancelled or not saved, doesn't change which swap would be taken back.
-- Nothing else writes a file, or changes a slot's song, length or airtime, not even reloading the library.
-- A slot's hour is the one that it started in when the log was opened. The hour ends when its last slot does, and the drift is how far that end has moved. A swap changes it by exactly what the hour's later fills leave of the change in length.
-- The hour's end, its drift and the fills' total that are worked out for the dialog are those that the swap then gives.
 
 ## Where the proofs stop
 All of this is only tested:
-- **The files.** The proofs begin with the songs and breaks that were read, and end with the log or the old text that's handed over to be saved. Reading the text and writing it back are tested, including after a full disk, a failed sync, a power cut or another person's edit. So it's only tested that the file itself is byte for byte as it was after Ctrl-T, and that nobody else's change is written over. Two copies of this program take turns to save, but an editor's save in the instant between the check and the new file taking its place can be lost.
+- **The files.** The proofs begin with the songs and breaks that were read, and end with what's handed over to be saved. They don't say when a save succeeds or is refused. So it's only tested that a saved swap is in the file, that the file is byte for byte as it was after Ctrl-T, and that nobody else's change is written over. The tests include a full disk, a failed sync, a power cut and another person's edit.
 - **Names.** The proofs take as given which spellings count as one artist or one song.
 - **Matching.** Which names match what's typed, how they rank and which letters are lit comes from the `extra/fuzzy` library. Its matches are compared with a plain search of 600 songs.
-- **The screen.** The proofs cover what's worked out, but of what's drawn, only the `!` marks, the number of songs listed and the dialog's new song. So the wording of the reasons, a break's row and the dialog's lines on the fills and the hour are only tested. The proofs don't cover which key does what, what's said after a failed save or of taking back, or the terminal library that carries the state from key to key. Random sessions of moves, searches, reloads, swaps and Ctrl-T, with and without breaks, compare the screen and the saved file with a plain model.
+- **The screen and the keys.** Of what's drawn, the proofs cover only the `!` marks, the number of songs listed and the dialog's new song. The rest is tested, including the times and the drift as they're shown, the messages, which key does what, and the terminal library that carries the state from key to key. Random sessions of moves, searches, reloads, swaps and Ctrl-T, with and without breaks, compare the screen and the saved file with a plain model.
 - **Size.** Two scripts run the built program on 12,000 slots and 100,000 songs, one with a fill and a fixed break in every hour.
 
-The program isn't proved never to panic. Positions in lists and arithmetic are checked as it runs, and a panic undoes that key on the screen.
+Two copies of this program take turns to save. But an editor's save can be lost, if it comes in the instant between this program's check of the file and its own save.
+
+The program isn't proved never to panic. Positions in lists and arithmetic are checked as it runs. A panic undoes that key on the screen, but not a save that the key had already made.
