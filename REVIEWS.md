@@ -25,3 +25,33 @@ These were seen too, and the owner has already settled them:
 - "Guns N´ Roses" can be swapped in straight after "Guns N' Roses", and `...baby` doesn't find "…Baby One More Time". Half-width "ｶﾞｸﾄ" and "ガクト" are two artists as well.
 - An hour with drift +1:50 shows "no drift" once the log is opened again.
 - A log's line in the library is read as a song, and a hard link keeps the old log.
+
+## 2027-01-07, of c99ca14
+**One small bug was found.** It loses no data.
+
+### Bug: a new search's letters can come out in the wrong order
+- **Input.** With the ticket's log and library, and `--gap 5m`, press Down, `t`, Left and Tab. The keys are now with the log. Type `tender`.
+- **Right answer.** The search is `tender`, and Tender is offered. Typing in the log begins a new search, and rule 8 in NOTES.md says that a song that fits is found by typing its title.
+- **What it did.** The search is `endert`, and the screen says "No other song matches". `ten` gives `ent`, which offers only Roundabout. Home in place of Left does the same. Without either, it's right.
+
+### What was tried
+All of it was on the built program, in a terminal, and where the review above didn't look.
+- **Permissions,** with root's right to ignore them given up. A log or a folder that's read-only, unreadable, sticky or someone else's, a log that's locked down between a swap and Ctrl-T, and a limit on file size. The screen was true each time.
+- **Files.** A save keeps the mode, an access list and extended attributes. A name of 255 bytes, a name that isn't UTF-8, and a folder that's linked or replaced all work. A log in UTF-16 or Latin-1, padded with NULs or pasted twice is refused.
+- **Keys.** Whole swaps typed ahead in one burst, editing the search, Ctrl-Z with a resize or an outside edit meanwhile, closing the terminal in the dialog, and 17 command lines.
+- **Names.** Ranking and lit letters for names with `/` or repeated words, 31 pairs of spellings that should or shouldn't be one artist, and titles of up to 70,000 bytes.
+- **A long session.** Over 700 rounds of a swap, Ctrl-R and Ctrl-T with 100,000 songs stayed at about 0.3 s a round and levelled off near 150 MB. The file was as it began at each check.
+
+### For the owner to decide
+Each of these was seen, and breaks no written rule. The worst is first.
+
+1. **"Not saved" is gone at the next letter.** Change the log from outside, and answer the dialog with `yes`. The `y` is refused, and the `e` begins a search, which clears the message. Only the log's row shows that the pulled song is still there. Should a failure stay until it's dismissed?
+2. **A search can confirm a swap.** In Spoon's slot, press Enter twice, and type `yesterday`. The second Enter opens the dialog, the `y` saves Roundabout, and the `e` clears "Saved". Ctrl-T mends it, if it's noticed before the next swap.
+3. **A save can change the log's owner.** Someone else's log of mode 660, saved through its group, then belongs to the producer, even after Ctrl-T. Its old owner, such as the playout system, can then read it only if it's in that group too.
+4. **A comment at the end of a song's line goes with the song.** In `00:43:00 | 4:00 | Can | Spoon  # tell Dave` it's read as part of the title, so a swap removes it. README.md doesn't say that a comment needs a line of its own.
+5. **One copy's stalled save freezes the other's.** With the first one's rename slowed, the second waited for as long as that took, up to the 14 s that were tried. It showed no message, and Ctrl-C worked only afterwards. It then rightly refused its swap.
+
+These are smaller:
+- `the the` put The The 41st, below every shorter name that begins with "The". `moby` puts Moby's "24/7" below a song by "Mobyland Orchestra".
+- In the dialog, `Y` confirms and `n` cancels, but `N` and Ctrl-Q do nothing.
+- Esc is lost if Down or a letter arrives together with it, and so is that key.
