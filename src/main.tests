@@ -62,6 +62,24 @@ test "a break that's written wrongly is reported with its line, and what's wrong
   expect main() == 1 and Log.lines[0].starts_with("songswap: log.txt: line 5: {problem}")
 }
 
+test "a break with a | too many is refused, in the log and in the library" {
+  run_as_written()
+  field = each(
+    "[News] | fixed",
+    "[News | Weather] fixed",
+    "[News] fixed | read by Ann",
+    "[Bed]|fill 0:30 to 4:00",
+  )
+  (name, text, line) = each(
+    ("log.txt", "00:56:00 | 4:00 | Can | Spoon\n01:00:00 | 3:00 | {field}", 2),
+    ("library.txt", "{fixtures.library_text}\n3:00 | {field}", 5),
+  )
+  Fs.files[name] = copy text.bytes
+  Stdin.after(1s, ctrl_q)
+  expect main() == 1
+  expect Log.lines == ["songswap: {name}: line {line}: this looks like a break with a | too many"]
+}
+
 test "a file that's missing is named, and isn't taken as empty" {
   run_as_written()
   name = each("log.txt", "library.txt")

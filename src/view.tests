@@ -932,3 +932,18 @@ test "a swap that took several tries to save is taken back, whichever step of th
   Fs.failing_calls = []
   expect desk.press(ctrl_t).contains("Taken back") and saved_log() == fixtures.log_text
 }
+
+test "a song that only looks a little like a break is still a song, and moves like one" {
+  song = each("[spunge] | Ego", "[spunge] | Fixed", "[spunge] | filler", "Can | fixed")
+  var desk = four_song_desk("00:56:00 | 4:00 | Can | Spoon\n01:00:00 | 3:00 | {song}")
+  expect desk.app.log.has_song(1)
+  _ = desk.press("{up}tender\ry")
+  expect saved_log() == "00:56:00 | 4:50 | Blur | Tender\n01:00:50 | 3:00 | {song}"
+}
+
+test "a library with a break in it isn't reloaded, though a | makes the line as long as a song's" {
+  var desk = four_song_desk()
+  Fs.files["library.txt"] = copy "{four_songs}\n3:00 | [News] | fixed".bytes
+  expect desk.press(ctrl_r).contains("Not reloaded: library.txt: line 5: this looks like a break")
+  expect desk.offered() == ["Roundabout", "Tender", "Goldfinger", "Remember"]
+}
