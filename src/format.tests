@@ -1,3 +1,4 @@
+import random
 import ./fixtures { news_log }
 
 const overnight = """
@@ -71,6 +72,34 @@ test "any library song that's swapped in reads back the same" (
   saved = parse_log(rewrite_log(overnight, log), 0)
   expect saved.slots.map(slot => slot.start) == log.slots.map(slot => slot.start)
   for other in 0..3 { expect saved.song_in(other) == log.song_in(other) }
+}
+
+// Names are made of the pieces that a break is made of, which random text would seldom have.
+const break_pieces: List<Text> = [
+  "[",
+  "]",
+  "|",
+  " ",
+  "\u{a0}",
+  "\u{feff}",
+  "#",
+  "fixed",
+  "fill",
+  "[News]",
+  "[Bed] fill",
+  "0:30",
+]
+
+test "a log that's saved opens again, however like a break the library's song is" (seed: u64) {
+  var rng = random.new(seed)
+  for _ in 0..50 {
+    names = List.filled_by(2, _ => {
+      List.filled_by(1 + rng.below(3), _ => break_pieces[rng.below(break_pieces.size)]).join("")
+    })
+
+    [song] = (parse_library("4:00|{names.join("|")}") catch _ { continue }) else panic("one line")
+    expect parse_log(swapped(news_log, 1, song), 0).song_in(1) == song
+  }
 }
 
 test "a damaged log is refused, or else kept as it is" (position: u16, byte: u8) {
@@ -152,6 +181,37 @@ test "a line of four fields is a song, whatever brackets it has" {
     == :song(Song(40, "[dunkelbunt]", "Cinnamon Girl"))
   expect entry_of("[News | Weather]") == :song(Song(40, "[News", "Weather]"))
   expect entry_of("[Ident] |") fails :missing_field
+}
+
+type Filler = nothing | space | tab | no_break_space | bar
+
+fn filler_text(fillers: [Filler]) -> Text {
+  fillers.map(filler => ["", " ", "\t", "\u{a0}", "|"][Int(filler)]).join("")
+}
+
+test "whatever bars stray between its words, a fixed break or a fill is itself or is refused" (
+  strays: List<(u8, Filler)>,
+) {
+  (parts, timing) = each(
+    (["", "[", "News ", "at one", "]", "fixed"].map(part => "{part}"), Timing.fixed),
+    (
+      ["", "[", "Bed", "]", "fill", " 0:30", " to", " 4:00"].map(part => "{part}"),
+      Timing.fill(30, 240),
+    ),
+  )
+  var field = ""
+  for at, part in parts {
+    here = strays.filter(stray => Int(stray.0) % parts.size == at)
+    field.add(part + filler_text(here.map(stray => stray.1)))
+  }
+
+  expect parse_library("3:00 | {field}") fails :bad_line(1, _)
+  log = parse_log("01:00:00 | 3:00 | {field}", 0) catch e {
+    expect field.has('|') and e is :bad_line(1, _)
+    return
+  }
+
+  expect log.slots[0].content is :break(pause) and pause.timing == timing
 }
 
 test "the library has no breaks" {
