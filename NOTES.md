@@ -15,6 +15,7 @@
 9. No swap moves a fixed break, or takes a fill outside its limits.
 10. When the screen says "Taken back", the file is byte for byte what it was before that swap.
 11. Taking back a swap never writes over someone else's change.
+12. A log that the program has saved always opens again.
 
 ## Other rules
 - The gap runs from the end of one play to the start of the next. A fraction of a second in `--gap` counts as a whole one.
@@ -23,7 +24,7 @@
 - A log with a hole or an overlap between slots is refused, with the line and the expected time. A swap couldn't both close it and leave the earlier times alone. A log with no slots is refused too.
 - Lines end in LF or CR LF. A bare CR in the middle of a line is refused, even in a comment.
 - A length is from one second to under a day, written M:SS or H:MM:SS. A title may contain `|`, and an artist may not.
-- A log's line of three fields is a break, and one of four or more is a song, even if its artist is in brackets. The library has no breaks.
+- A log's line of three fields is a break, and one of four or more is a song, even if its artist is in brackets, unless it's refused for a `|` too many (see README.md). The library has no breaks.
 - A break's `fill`, `to` and `fixed` are in lower case. Any spaces may come between those words and the limits, and none is needed after the `]`. Spaces around its name don't count.
 - A break belongs to an hour, and its time counts toward the gap, but it never clashes. It can't be swapped, so on it nothing is offered or held back.
 - A swap's change in length is taken up by the later fills, nearest first and in any hour, as far as their limits allow. What's left moves the slots that follow. The next swap starts from the fills' new lengths.

@@ -48,6 +48,8 @@ A break has no artist and can't be swapped, but its time counts toward the gap.
 
 The gap is judged on the times that would result, so a longer song is also held back if it would pull two later plays too close by shrinking a fill between them. Before you confirm, the dialog says how much the fills would change, and when the hour would end.
 
+A break with a `|` too many has as many fields as a song. So a song's line is refused, in the log or the library, if its artist begins with `[` and the first word after the line's first `]` is `fixed` or `fill`, in lower case. There a `|` counts as a space. That catches `[News] | fixed` and `[News | Weather] fixed`. But an artist may be in brackets, so `[Ident] | sting` is still a song.
+
 ## Names
 A typeset mark counts as the keyboard's own: ‘ and ’ as `'`, “ and ” as `"`, and the hyphens and dashes U+2010 to U+2015 as `-`. That goes both ways, in the search and in comparing names, so `don't stop` finds "Don’t Stop Believin’".
 

@@ -13,6 +13,7 @@ pub type Problem =
   | bad_length
   | control_character
   | not_a_break
+  | stray_bar
   | blank_name
   | bad_timing
   | bad_limit
@@ -28,6 +29,7 @@ fn Problem.message(self) -> Text {
     :bad_length => "expected a length such as 3:45, above nothing and under a day"
     :control_character => "the line has a control character"
     :not_a_break => "expected ARTIST | TITLE after the length, or a break's [NAME]"
+    :stray_bar => "this looks like a break with a | too many"
     :blank_name => "the break's name is blank"
     :bad_timing => "expected nothing after the break's name, or fixed, or fill 0:30 to 2:30"
     :bad_limit => "expected each of the fill's limits to be a length, above nothing and under a day"
@@ -64,12 +66,21 @@ fn refuse_control_characters(text: Str) {
   if text.bytes.any(byte => byte < ' ' and byte != '\t') { fail Problem.control_character }
 }
 
+// Taken as a song, a fixed break could be moved, and a fill wouldn't give way. A | counts as a
+// space here, so the answer doesn't change when a swap writes the song with other spacing.
+fn looks_like_break(names: Str) -> Bool {
+  (_, some(after_name)) = names.cut(']') else return false
+  unicode.trim(names).starts_with("[")
+    and unicode.words(after_name.replace("|", " ")) is ["fixed" | "fill", ..]
+}
+
 // The title is the rest of the line, so it may have a | in it.
 fn parse_song(entry: Str) -> Song {
   refuse_control_characters(entry)
 
   (digits, some(names)) = entry.cut('|') else fail Problem.missing_field
   (artist, some(title)) = names.cut('|') else fail Problem.missing_field
+  if looks_like_break(names) { fail Problem.stray_bar }
   if unicode.trim(artist).is_empty() or unicode.trim(title).is_empty() {
     fail Problem.missing_field
   }

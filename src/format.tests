@@ -176,11 +176,28 @@ test "a fill that's written in any other way is refused" {
   expect entry_of("[Link] fill {limits}") fails found and found == problem
 }
 
-test "a line of four fields is a song, whatever brackets it has" {
+test "a line of four fields is a song, though its artist is in brackets" {
   expect entry_of("[dunkelbunt] | Cinnamon Girl")
     == :song(Song(40, "[dunkelbunt]", "Cinnamon Girl"))
   expect entry_of("[News | Weather]") == :song(Song(40, "[News", "Weather]"))
   expect entry_of("[Ident] |") fails :missing_field
+}
+
+test "a song is refused only for a bracket, and then fixed or fill straight after the first ]" {
+  (artist, title) = each(
+    ("[Ident]", "sting"),
+    ("[spunge]", "fixed-up"),
+    ("[spunge]", "Not fixed"),
+    ("[spunge]", "[Live] fixed"),
+    ("[spunge", "fixed"),
+    ("The [News]", "fixed"),
+    ("Can", "[News] fixed"),
+  )
+  expect entry_of("{artist} | {title}") == :song(Song(40, artist, title))
+  expect parse_library("0:40 | {artist} | {title}") == [Song(40, artist, title)]
+  expect entry_of(
+    each("[spunge] | fill me up", "[spunge | Live]fixed", "[News] fixed |")
+  ) fails :stray_bar
 }
 
 type Filler = nothing | space | tab | no_break_space | bar
