@@ -947,3 +947,15 @@ test "a library with a break in it isn't reloaded, though a | makes the line as 
   expect desk.press(ctrl_r).contains("Not reloaded: library.txt: line 5: this looks like a break")
   expect desk.offered() == ["Roundabout", "Tender", "Goldfinger", "Remember"]
 }
+
+test "a search that's typed into the dialog cancels it, and its y doesn't swap" {
+  var desk = four_song_desk()
+  expect desk.press("\r\r").contains("In 4:15 Roundabout, by Yes")
+  expect not desk.press("lady").contains("Swap the song")
+  expect saved_log() == news_log and desk.app.typed == "ady"
+
+  _ = desk.press(escape)
+  expect desk.press("tender\r").contains("In 4:50 Tender, by Blur")
+  expect not desk.press(each("N", "7", ".", "é", " ")).contains("Swap the song")
+  expect saved_log() == news_log and desk.app.typed == "tender"
+}
