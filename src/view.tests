@@ -959,3 +959,45 @@ test "a search that's typed into the dialog cancels it, and its y doesn't swap" 
   expect not desk.press(each("N", "7", ".", "é", " ")).contains("Swap the song")
   expect saved_log() == news_log and desk.app.typed == "tender"
 }
+
+// Only y or Y is a yes. Any other character closes the dialog, and changes nothing else.
+fn expect_answers_dialog(char: Char) {
+  var desk = four_song_desk()
+  before = desk.press("r{down}")
+  title = desk.offered()[1]
+  expect desk.press("\r").contains("{title}, by")
+  after = desk.press("{char}")
+  if char is 'y' | 'Y' {
+    expect after.contains("Saved: {title}") and saved_log().contains(title)
+  } else {
+    expect after == before and saved_log() == news_log
+    expect desk.app.typed == "r" and desk.app.choice == 1
+  }
+}
+
+test "each of the keyboard's letters, digits and marks answers the dialog, and so does a space" {
+  set_time_limit(120s)
+  expect_answers_dialog(Char(u8(each(0x20..0x7f))))
+}
+
+test "a character of any other alphabet answers the dialog" (char: Char) {
+  // Those below are the keyboard's own, or are controls.
+  if Int(char) >= 0xa0 { expect_answers_dialog(char) }
+}
+
+test "a key that isn't a character, or a paste, leaves the dialog as it is" {
+  var desk = four_song_desk()
+  dialog = desk.press("tender\r")
+  keys = each(
+    "\r",
+    "\t",
+    "\x7f",
+    "\x15",
+    "\x00",
+    "\x1by",
+    "\x1bn",
+    "\x1b[200~y\x1b[201~",
+    "\x1b[200~n\x1b[201~",
+  )
+  expect desk.press(keys) == dialog and saved_log() == news_log
+}
