@@ -19,6 +19,8 @@ Press Down, type `moon`, and press Enter and then `y`.
 | Ctrl-R | Read the library again, after it has been edited |
 | Ctrl-Q | Quit |
 
+In the dialog, `y` or `Y` confirms. Any other letter, digit, mark or space cancels, and isn't added to the search. A search that begins with `y` can't be told from a yes, so typing one into the dialog confirms the swap.
+
 ## Taking back a swap
 Ctrl-T puts the old song back, whether or not it's in the library, and gives each fill the length that it had. The file is then byte for byte what it was before the swap. Only the last swap since the log was opened can be taken back, and only once.
 

@@ -73,7 +73,16 @@ pub fn confirm_dialog(edit app: App) {
       ui.focus(view.log_name)
     }
 
-    if ui.is_pressed(:escape, help: "cancel") or ui.is_pressed(:char('n')) { app.cancel_swap() }
+    if ui.is_pressed(:escape, help: "cancel") { app.cancel_swap() }
+
+    // Any other character is a no, or a search that's typed here by mistake would get as far as a
+    // y.
+    ui.on_event(event => {
+      if event is not :key(:char(_), :plain) { return false }
+      app.cancel_swap()
+      true
+    })
+
     ui.key_help()
   })
 }

@@ -166,14 +166,14 @@ test "a confirmed swap moves the later slots, shows the drift and is saved" {
   expect desk.press("{down}harvest\ry").contains("The 23:00 hour ends at 00:00:11, drift +0:11")
 }
 
-test "the song that the dialog shows is the one that's saved, whatever is pressed meanwhile" {
+test "the song that the dialog shows is the one that's saved, whatever keys it ignores first" {
   var desk = Desk()
   screen = desk.press("{down}moon{down}\r")
   expect screen.contains("Swap the song at 23:49:00?")
   expect screen.contains("Out 4:00 Vitamin C, by Can")
   expect screen.contains("In 4:00 Marquee Moon, by Television")
 
-  _ = desk.press(each("", up, down, "\x1b[5~", "\t", "p", "\x7f", "\r", ctrl_r) + "y")
+  _ = desk.press(each("", up, down, "\x1b[5~", "\t", "\x7f", "\r", ctrl_r) + "y")
   expect Fs.files["log.txt"]
     == fixtures.log_text.replace("Can | Vitamin C", "Television | Marquee Moon")
 }
