@@ -946,6 +946,7 @@ test "a library with a break in it isn't reloaded, though a | makes the line as 
   Fs.files["library.txt"] = copy "{four_songs}\n3:00 | [News] | fixed".bytes
   expect desk.press(ctrl_r).contains("Not reloaded: library.txt: line 5: this looks like a break")
   expect desk.offered() == ["Roundabout", "Tender", "Goldfinger", "Remember"]
+  expect desk.press("ten").contains("Not reloaded: library.txt: line 5")
 }
 
 test "a search that's typed into the dialog cancels it, and its y doesn't swap" {
@@ -1000,4 +1001,30 @@ test "a key that isn't a character, or a paste, leaves the dialog as it is" {
     "\x1b[200~n\x1b[201~",
   )
   expect desk.press(keys) == dialog and saved_log() == news_log
+}
+
+test "a search that begins with y confirms, and the screen goes on saying so until Ctrl-T" {
+  var desk = four_song_desk()
+  expect desk.press("\r\ryesterday").contains("Saved: Roundabout replaces Spoon")
+  expect desk.app.typed == "esterday" and saved_log().contains("Yes | Roundabout")
+
+  screen = desk.press(ctrl_t)
+  expect screen.contains("Taken back: Spoon replaces Roundabout") and not screen.contains("Saved")
+  expect saved_log() == news_log
+}
+
+test "a swap that's refused is reported until Esc is pressed outside the dialog" {
+  var desk = four_song_desk()
+  refusal = "Not saved: the log file has changed. Quit and open it again"
+  _ = desk.press("tender\r")
+  Fs.files["log.txt"] = copy "{news_log}\n# checked".bytes
+  expect desk.press("yes").contains(refusal) and desk.app.typed == "es"
+  expect desk.press("\r").contains(refusal) and desk.app.is_confirming
+  expect desk.press(escape).contains(refusal) and not desk.app.is_confirming
+  expect desk.press("\t{down}").contains(refusal) and desk.app.slot == 2
+
+  // In the log, Esc keeps the search.
+  screen = desk.press(escape)
+  expect screen.contains("Up and Down choose a slot") and not screen.contains("Not saved")
+  expect desk.app.typed == "es" and desk.app.slot == 2
 }
