@@ -48,6 +48,10 @@ pub type App {
     identical(@last_swap, old @last_swap) and identical(@file, old @file)
   }
 
+  // A message stays until a newer one replaces it.
+  claim every method except [confirm_swap, take_back, reload_library] { @notice == old @notice }
+  claim every method { if old @notice is not none { @notice is not none } }
+
   // The gap stays the one that it was opened with.
   claim every method { @log.gap == (old @log).gap }
 

@@ -1028,3 +1028,57 @@ test "a swap that's refused is reported until Esc is pressed outside the dialog"
   expect screen.contains("Up and Down choose a slot") and not screen.contains("Not saved")
   expect desk.app.typed == "es" and desk.app.slot == 2
 }
+
+// One key, paste or click. The search is in row 21 of a news_desk, and the log's slots are above
+// it.
+table Input    | keys: Str {
+  earlier      | up
+  later        | down
+  left         | "\x1b[D"
+  home         | "\x1b[H"
+  line_start   | "\x01"
+  word_back    | "\x1bb"
+  page_down    | "\x1b[6~"
+  tab          | "\t"
+  letter       | "e"
+  yes          | "y"
+  erase        | "\x7f"
+  cut          | "\x15"
+  paste        | "\x1b[200~e\x1b[201~"
+  click_slot   | "\x1b[<0;2;4M\x1b[<0;2;4m"
+  click_search | "\x1b[<0;2;21M\x1b[<0;2;21m"
+  enter        | "\r"
+  back         | escape
+  reload       | ctrl_r
+  undo         | ctrl_t
+}
+
+fn Desk.message(self) -> Text {
+  match @app.notice {
+    some(:done(message) | :failed(message)) => message
+    none => panic("the last key gave a message")
+  }
+}
+
+test "whatever is pressed, a message stays until there's a newer one or Esc outside the dialog" (
+  inputs: List<Input>,
+) {
+  set_time_limit(120s)
+  var desk = four_song_desk()
+  if each(false, true) { Fs.files["log.txt"] = copy "{news_log}\n# checked".bytes }
+  _ = desk.press("tender\ry")
+
+  var message = desk.message()
+  for input in inputs.first_items(30) {
+    was_in_dialog = desk.app.is_confirming
+    screen = desk.press(input.keys)
+    if (if was_in_dialog { input is :yes } else { input is :reload | :undo }) {
+      message = desk.message()
+    } else if input is :back and not was_in_dialog {
+      message = "Up and Down choose a"
+    }
+
+    // It comes straight after the lower panel, so the hint and a message are never both there.
+    expect screen.contains("╯ {message}")
+  }
+}
