@@ -16,6 +16,7 @@
 10. When the screen says "Taken back", the file is byte for byte what it was before that swap.
 11. Taking back a swap never writes over someone else's change.
 12. A log that the program has saved always opens again.
+13. A message stays on the screen until a newer one replaces it, or Esc is pressed outside the dialog.
 
 ## Other rules
 - The gap runs from the end of one play to the start of the next. A fraction of a second in `--gap` counts as a whole one.

@@ -13,13 +13,15 @@ Press Down, type `moon`, and press Enter and then `y`.
 | Up, Down, Page Up, Page Down | Choose a slot, or while searching, a song |
 | Letters | Search titles and artists |
 | Enter, then `y` | Swap in the chosen song, and save the log |
-| Esc | Cancel, or clear the search and go back to the log |
+| Esc | Cancel the dialog. Outside it, clear the message, and while searching, clear the search and go back to the log |
 | Tab | Move between the log and the search, keeping what's typed |
 | Ctrl-T | Take back the last swap, and save the log |
 | Ctrl-R | Read the library again, after it has been edited |
 | Ctrl-Q | Quit |
 
 In the dialog, `y` or `Y` confirms. Any other letter, digit, mark or space cancels, and isn't added to the search. A search that begins with `y` can't be told from a yes, so typing one into the dialog confirms the swap.
+
+A message about a swap, Ctrl-T or Ctrl-R stays until a newer one replaces it, or you press Esc outside the dialog. When there's none, a hint takes its place.
 
 ## Taking back a swap
 Ctrl-T puts the old song back, whether or not it's in the library, and gives each fill the length that it had. The file is then byte for byte what it was before the swap. Only the last swap since the log was opened can be taken back, and only once.

@@ -48,9 +48,14 @@ pub type App {
     identical(@last_swap, old @last_swap) and identical(@file, old @file)
   }
 
-  // A message stays until a newer one replaces it.
-  claim every method except [confirm_swap, take_back, reload_library] { @notice == old @notice }
-  claim every method { if old @notice is not none { @notice is not none } }
+  // A message stays until a newer one replaces it, or it's dismissed.
+  claim every method except [confirm_swap, take_back, reload_library, dismiss_notice] {
+    @notice == old @notice
+  }
+
+  claim every method except [dismiss_notice] {
+    if old @notice is not none { @notice is not none }
+  }
 
   // The gap stays the one that it was opened with.
   claim every method { @log.gap == (old @log).gap }
@@ -118,8 +123,9 @@ fn App.show_offers(edit self, slot: Size, typed: Str) {
   @typed = typed
   @choice = 0
   @is_confirming = false
-  @notice = none
 }
+
+pub fn App.dismiss_notice(edit self) { @notice = none }
 
 pub fn App.choose(edit self, choice: Size) {
   require choice < @offers.songs.size

@@ -25,6 +25,11 @@ const slot_columns = [
 pub fn show(edit app: App) {
   claim app.log.gap == (old app).log.gap
 
+  // Only Esc dismisses a message.
+  claim before App.dismiss_notice(_) {
+    last ui.is_pressed(key, _, _) returned true and key is :escape
+  }
+
   log_panel(edit app)
   picker.show(edit app)
   if not app.is_confirming and ui.is_pressed(:char('t'), mods: :ctrl, help: "take back") {
@@ -61,6 +66,7 @@ fn log_panel(edit app: App) {
 
     if slot != app.slot { app.move_to(slot) }
     if ui.is_pressed(:enter, help: "choose a song") { ui.focus(picker.input_name) }
+    if ui.is_pressed(:escape) { app.dismiss_notice() }
     ui.on_event(event => start_search(edit app, event))
 
     hour = app.log.hour_of(app.slot)

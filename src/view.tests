@@ -1029,6 +1029,14 @@ test "a swap that's refused is reported until Esc is pressed outside the dialog"
   expect desk.app.typed == "es" and desk.app.slot == 2
 }
 
+test "Esc in the search clears the message too" {
+  var desk = four_song_desk()
+  expect desk.press("{ctrl_t}ten").contains("No swap to take back")
+  screen = desk.press(escape)
+  expect screen.contains("Up and Down choose a slot") and not screen.contains("No swap")
+  expect desk.app.typed.is_empty()
+}
+
 // One key, paste or click. The search is in row 21 of a news_desk, and the log's slots are above
 // it.
 table Input    | keys: Str {
