@@ -1090,3 +1090,9 @@ test "whatever is pressed, a message stays until there's a newer one or Esc outs
     expect screen.contains("╯ {message}")
   }
 }
+
+test "a new search is in the order that it was typed, though the last one's cursor was moved" {
+  var desk = four_song_desk()
+  _ = desk.press("t{each(Input.left, Input.home).keys}\ttender")
+  expect desk.app.typed == "tender" and desk.offered() == ["Tender"]
+}
