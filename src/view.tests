@@ -1096,3 +1096,20 @@ test "a new search is in the order that it was typed, though the last one's curs
   _ = desk.press("t{each(Input.left, Input.home).keys}\ttender")
   expect desk.app.typed == "tender" and desk.offered() == ["Tender"]
 }
+
+test "whatever came before, what's typed or pasted in the log is the whole search, in order" (
+  inputs: List<Input>,
+) {
+  set_time_limit(120s)
+  var desk = four_song_desk()
+
+  // The old search may be just what the new one begins with.
+  _ = desk.press("e")
+  for input in inputs.first_items(30) { _ = desk.press(input.keys) }
+  if desk.app.is_confirming { _ = desk.press(escape) }
+  if desk.session.focused_name() != log_name { _ = desk.press("\t") }
+
+  first = each("e", "y", "{desk.app.typed}")
+  _ = desk.press(each(first, "\x1b[200~{first}\x1b[201~") + "nder")
+  expect desk.app.typed == "{first}nder"
+}
