@@ -17,6 +17,7 @@
 11. Taking back a swap never writes over someone else's change.
 12. A log that the program has saved always opens again.
 13. A message stays on the screen until a newer one replaces it, or Esc is pressed outside the dialog.
+14. When typing in the log begins a search, the search is just those letters, in the order that they were typed, whatever keys came before.
 
 ## Other rules
 - The gap runs from the end of one play to the start of the next. A fraction of a second in `--gap` counts as a whole one.

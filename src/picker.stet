@@ -24,9 +24,14 @@ const song_columns = [
 
 pub fn show(edit app: App) {
   ui.panel(heading(app.log.value, app.slot), () => {
-    var typed = copy app.typed
-    is_entered =
-      ui.text_input(input_name, edit typed, placeholder: "Type part of a title or an artist")
+    var typed = copy app.typed, is_entered = false
+
+    // Each search has an input of its own, so it can't start with the last one's cursor.
+    ui.component("{app.search_number}", () => {
+      is_entered =
+        ui.text_input(input_name, edit typed, placeholder: "Type part of a title or an artist")
+    })
+
     if typed != app.typed { app.search_for(typed) }
 
     song_list(edit app)

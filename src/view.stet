@@ -77,8 +77,8 @@ fn log_panel(edit app: App) {
 // Typing in the log begins a new search.
 fn start_search(edit app: App, event: tui.Event) -> Bool {
   match event {
-    :key(:char(letter), :plain) => app.search_for("{letter}")
-    :paste(text) => app.search_for(text.words().list().join(" "))
+    :key(:char(letter), :plain) => app.begin_search("{letter}")
+    :paste(text) => app.begin_search(text.words().list().join(" "))
     else => return false
   }
 
