@@ -1,7 +1,7 @@
 # Notes
 
 ## Open questions
-- **Should Ctrl-T take back a swap that mended a pair of plays that were too close?** The ticket makes no exception for it, but swapping the old song back would break rule 4. So for now the screen says "Not taken back", and names the artist and the two slots by their times as they are now. That can happen only to the first swap in a log that was opened with `!` marks.
+None.
 
 ## Rules that must always hold
 1. Each slot, whether it's a song or a break, starts exactly when the one before it ends.
@@ -46,6 +46,7 @@
 - If a save fails with the swap already in the file, or the file can't be read to tell, the screen says that the file may have the swap. The same swap can be tried again. If the file has it, any other is refused as if the file had changed.
 - Ctrl-T takes back the last swap that the screen called saved, once, and does nothing while the dialog is open. The old song and the fills' old lengths come back, and the log is saved at once. That slot is chosen, the search is cleared, and the keys go to the log.
 - If Ctrl-T has no swap to take back, or is refused, or its save fails, only the message changes. It can be tried again.
+- Ctrl-T is refused for a swap that mended a pair of plays that were too close, by rule 4. The screen names the artist, and the two slots by their times as they are now.
 - Ctrl-T is refused if the log file has changed, even by a later swap whose save didn't finish. A file that's already just as it was before the swap counts as taken back.
 - If Ctrl-T's save fails with the old song already in the file, or the file can't be read to tell, the screen says that the file may have the old song. If the file has it, swaps are refused as if the file had changed, until Ctrl-T has been tried again.
 - A swap that someone else had already made in the file is called saved. It's their change, so Ctrl-T won't take it back. If an earlier try at that swap may have written it, it counts as this program's own.

@@ -38,6 +38,11 @@ The library has a line for each song.
 
     3:30 | Ruby Calloway | Moon over Marlow
 
+There are three limits to know of:
+- A comment needs a line of its own, since a `#` after a title is part of it.
+- A log can't span a change of the clocks.
+- Saving someone else's log can make the producer its owner.
+
 ## Breaks
 A log's line may be a break, such as an ident, an advert or the news. Its name isn't blank, and has no `|` or `]`.
 
