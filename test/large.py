@@ -31,9 +31,12 @@ with Program("log.txt", "library.txt", "--gap", "2h") as program:
         (" 99999", "Song 99999"),
         ("\x15don't stop", "Don’t Stop Believin’"),  # Ctrl-U clears the search.
         ("\x15encore", "Encore: Artist1 also plays at 00:03:30"),
+        ("\x15p\x1b[D\tpink\r", "In 3:42 Pink Moon"),  # Left and Tab come before a new search.
+        ("lady", "No other song matches"),  # The l cancels the dialog.
         ("\x15pink\r", "Swap the song"),
         ("y", "drift +0:12"),
         ("\x12", "100,003 songs"),
+        ("song", "100,003 songs"),
         (TAKE_BACK, "Taken back: Song 0 replaces Pink Moon"),
         ("pink\ry", "Saved: Pink Moon replaces Song 0"),
     ]:
