@@ -1099,6 +1099,7 @@ test "a new search is in the order that it was typed, though the last one's curs
 
 test "whatever came before, what's typed or pasted in the log is the whole search, in order" (
   inputs: List<Input>,
+  is_pasted: Bool,
 ) {
   set_time_limit(120s)
   var desk = four_song_desk()
@@ -1110,6 +1111,6 @@ test "whatever came before, what's typed or pasted in the log is the whole searc
   if desk.session.focused_name() != log_name { _ = desk.press("\t") }
 
   first = each("e", "y", "{desk.app.typed}")
-  _ = desk.press(each(first, "\x1b[200~{first}\x1b[201~") + "nder")
+  _ = desk.press(if is_pasted { "\x1b[200~{first}\x1b[201~nder" } else { "{first}nder" })
   expect desk.app.typed == "{first}nder"
 }
