@@ -92,12 +92,15 @@ A song *fits* a slot if swapping it in would move no fixed break, and would leav
 - If that save succeeds, the swap is reported as taken back, and every song, break, length and airtime is as it was before it. Its slot is chosen, the search is empty, and there's no swap left to take back. Otherwise all of those stay as they are.
 - Moving, searching, reloading, or a swap that's cancelled or not saved, doesn't change which swap would be taken back.
 
+**Messages**
+- Only confirming a swap, taking one back or reloading replaces a message, and only Esc clears one. That Esc does clear it outside the dialog, and leaves it inside, is only tested.
+
 ## Where the proofs stop
 All of this is only tested:
-- **The files.** The proofs begin with the songs and breaks that were read, and end with what's handed over to be saved. They don't say when a save succeeds or is refused. So it's only tested that a saved swap is in the file, that the file is byte for byte as it was after Ctrl-T, and that nobody else's change is written over. The tests include a full disk, a failed sync, a power cut and another person's edit.
+- **The files.** The proofs begin with the songs and breaks that were read, and end with what's handed over to be saved. They don't say when a save succeeds or is refused. So it's only tested that a saved swap is in the file, that the file is byte for byte as it was after Ctrl-T, and that nobody else's change is written over. It's also only tested that a break with a `|` too many is refused, and that a saved log opens again. The tests include a full disk, a failed sync, a power cut and another person's edit.
 - **Names.** The proofs take as given which spellings count as one artist or one song.
 - **Matching.** Which names match what's typed, how they rank and which letters are lit comes from the `extra/fuzzy` library. Its matches are compared with a plain search of 600 songs.
-- **The screen and the keys.** Of what's drawn, the proofs cover only the `!` marks, the number of songs listed and the dialog's new song. The rest is tested, including the times and the drift as they're shown, the messages, which key does what, and the terminal library that carries the state from key to key. Random sessions of moves, searches, reloads, swaps and Ctrl-T, with and without breaks, compare the screen and the saved file with a plain model.
+- **The screen and the keys.** Of what's drawn, the proofs cover only the `!` marks, the number of songs listed and the dialog's new song. The rest is tested, including the times and the drift as they're shown, the messages, which key does what, and the terminal library that carries the state from key to key. Random sessions of moves, searches, reloads, swaps and Ctrl-T, with and without breaks, compare the screen and the saved file with a plain model. Random keys, pastes and clicks check that a message stays on the screen, and that a new search is just what was typed.
 - **Size.** Two scripts run the built program on 12,000 slots and 100,000 songs, one with a fill and a fixed break in every hour.
 
 Two copies of this program take turns to save. But an editor's save can be lost, if it comes in the instant between this program's check of the file and its own save.
