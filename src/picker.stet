@@ -81,8 +81,7 @@ pub fn confirm_dialog(edit app: App) {
 
     if ui.is_pressed(:escape, help: "cancel") { app.cancel_swap() }
 
-    // Any other character is a no, or a search that's typed here by mistake would get as far as a
-    // y.
+    // Any other character is a no, so that a search that's typed here by mistake can't reach a y.
     ui.on_event(event => {
       if event is not :key(:char(_), :plain) { return false }
       app.cancel_swap()
