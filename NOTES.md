@@ -20,35 +20,32 @@ None.
 14. When typing in the log begins a search, the search is just those letters, in the order that they were typed, whatever keys came before.
 
 ## Other rules
-- The gap runs from the end of one play to the start of the next. A fraction of a second in `--gap` counts as a whole one.
-- "Every pair" means the whole log, including a pair that was too close when it was opened, even one that comes before the slot. The screen names the pair. If no single swap can mend the log, nothing is offered until the file is mended by hand.
-- A slot belongs to the clock hour that it started in when the log was opened, and the hour ends when its last slot does. Drift is measured from where that end was when the log was opened.
-- A log with a hole or an overlap between slots is refused, with the line and the expected time. A swap couldn't both close it and leave the earlier times alone. A log with no slots is refused too.
+**Reading the files**
 - Lines end in LF or CR LF. A bare CR in the middle of a line is refused, even in a comment.
-- A length is from one second to under a day, written M:SS or H:MM:SS. A title may contain `|`, and an artist may not.
-- A log's line of three fields is a break, and one of four or more is a song, even if its artist is in brackets, unless it's refused for a `|` too many (see README.md). The library has no breaks.
+- A length is from one second to under a day, written M:SS or H:MM:SS. A title may contain `|`, and an artist may not, so a log's line of three fields is a break, and a longer one is a song. The library has no breaks.
 - A break's `fill`, `to` and `fixed` are in lower case. Any spaces may come between those words and the limits, and none is needed after the `]`. Spaces around its name don't count.
-- A break belongs to an hour, and its time counts toward the gap, but it never clashes. It can't be swapped, so on it nothing is offered or held back.
-- A swap's change in length is taken up by the later fills, nearest first and in any hour, as far as their limits allow. What's left moves the slots that follow. The next swap starts from the fills' new lengths.
-- The dialog gives the hour's line as it would read after the swap, and the fills' total change if there is one.
+- A log with a hole or an overlap between slots is refused, with the line and the expected time. A log with no slots is refused too.
 - A log's line in the library isn't refused. `00:03:43 | 4:50 | Can | Spoon` is a song of 3:43 by "4:50", called "Can | Spoon".
-- Ignoring case and accents also makes "æ" equal "ae", "ß" equal "ss" and a full-width character equal the plain one, and takes ʻ ʼ ′ as `'`, „ ″ as `"` and − as `-`. That goes for comparing names and for the search.
-- … doesn't count as `...`, and ´ and a backtick don't count as `'`. So "Guns N´ Roses" and "Guns N' Roses" are two artists.
-- In comparing names and in the search, a space is any Unicode white space, such as a tab or a no-break space.
-- The search ignores case and accents. Spaces separate its words, which may come in any order. A mark that matches is lit like any letter. With nothing typed, the list is in the library's order.
-- A slot's own song isn't offered for it, unless the length differs. A song that's elsewhere in the log is offered like any other.
-- Below the list is a count of the matches that were held back, and the reason for the best of them, on up to four rows. In the log, a red `!` marks plays that are already too close.
-- A reason names the next fixed break, and gives another play's time as it is now. A pair is called "too close already" if no song in the slot could mend it without moving a fixed break.
-- A slot's song needn't be in the library, and keeps the log's length even if the library gives another. The library file is never written.
-- Each swap is saved at once. Comments, line endings and untouched lines stay as they were. In a break's line, only the start and a fill's length are rewritten.
-- A save puts a new file in the old one's place. A symbolic link follows that, but another hard link keeps the old log. The station uses no hard links.
-- If the save fails, the swap isn't made on the screen. If the log file has changed since it was opened, swaps are refused until it's opened again.
-- If a save fails with the swap already in the file, or the file can't be read to tell, the screen says that the file may have the swap. The same swap can be tried again. If the file has it, any other is refused as if the file had changed.
-- Ctrl-T takes back the last swap that the screen called saved, once, and does nothing while the dialog is open. The old song and the fills' old lengths come back, and the log is saved at once. That slot is chosen, the search is cleared, and the keys go to the log.
-- If Ctrl-T has no swap to take back, or is refused, or its save fails, only the message changes. It can be tried again.
-- Ctrl-T is refused for a swap that mended a pair of plays that were too close, by rule 4. The screen names the artist, and the two slots by their times as they are now.
-- Ctrl-T is refused if the log file has changed, even by a later swap whose save didn't finish. A file that's already just as it was before the swap counts as taken back.
-- If Ctrl-T's save fails with the old song already in the file, or the file can't be read to tell, the screen says that the file may have the old song. If the file has it, swaps are refused as if the file had changed, until Ctrl-T has been tried again.
-- A swap that someone else had already made in the file is called saved. It's their change, so Ctrl-T won't take it back. If an earlier try at that swap may have written it, it counts as this program's own.
+- A slot's song needn't be in the library, and keeps the log's length even if the library gives another.
 - A library that can't be read at Ctrl-R is reported, and the one before it stays in use.
+
+**Names and the search**
+- Ignoring case and accents also makes "æ" equal "ae", "ß" equal "ss" and a full-width character equal the plain one, and takes ʻ ʼ ′ as `'`, „ ″ as `"` and − as `-`. Any Unicode white space counts as a space. That goes for comparing names and for the search.
+- … doesn't count as `...`, and ´ and a backtick don't count as `'`. So "Guns N´ Roses" and "Guns N' Roses" are two artists.
+- Spaces separate the search's words, which may come in any order. A mark that matches is lit like any letter. With nothing typed, the list is in the library's order.
+
+**The list**
+- A library song is the slot's own only if it has the same length too. A song that's elsewhere in the log is offered like any other.
+- A pair that was too close when the log was opened holds songs back in every slot, even a later one, unless the swap would mend it. It's called "too close already" if no song in the slot could mend it without moving a fixed break. If no single swap can mend the log, nothing is offered until the file is mended by hand.
+- The reason that songs are held back takes up to four rows. It names the next fixed break, and gives another play's time as it is now.
+- A fill takes up a swap's change whichever hour it's in, and the next swap starts from its new length.
+
+**Saving a swap, and taking it back**
+- A swap leaves comments, line endings and untouched lines as they were. In a break's line, only the start and a fill's length are rewritten. The library file is never written.
+- A save puts a new file in the old one's place, with the same mode. A symbolic link follows that, but another hard link keeps the old log.
+- If the log file has changed since this program last read or saved it, swaps and Ctrl-T are refused until it's opened again. But a file that already has just what would be saved counts as saved, or as taken back. Such a swap is someone else's, unless an earlier try of this program's may have written it.
+- A swap or a Ctrl-T whose save fails can be tried again. If the file has the change all the same, or can't be read to tell, the screen says that the file may have it. While the file does have it, any other save is refused as if the file had changed.
+- Ctrl-T does nothing while the dialog is open. When it takes a swap back, the keys go to the log. When it doesn't, only the message changes. If that's because two plays would be too close again, the message names the artist, and the two slots by their times as they are now.
+
+**Exiting**
 - The exit code is 0 after Ctrl-Q, 130 after Ctrl-C, 1 for a bad file or no terminal, and 2 for a bad command line.
