@@ -1,15 +1,8 @@
-// A small station, and the keys that the tests press.
+// The logs and libraries that the tests share.
 import system { FakeDisk }
 import ./log { Entry, Log }
 import ./song { Song }
 import ./times { TimeOfDay }
-
-pub const up = "\x1b[A"
-pub const down = "\x1b[B"
-pub const escape = "\x1b"
-pub const ctrl_r = "\x12"
-pub const ctrl_t = "\x14"
-pub const ctrl_q = "\x11"
 
 // With a gap of 10 minutes, Nina Simone's two plays have a minute to spare.
 pub const log_text = """

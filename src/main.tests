@@ -3,7 +3,8 @@ import sockets { FakeSignals }
 import system { FakeDisk, FakeEnv, FakeLog, FakeStdin, FakeStdout }
 import unix { FakeTerminal }
 import extra/tui
-import ./fixtures { ctrl_q }
+import ./fixtures
+import ./keys { ctrl_c, ctrl_q }
 
 with Env = FakeEnv { vars: Map(), arguments: ["log.txt", "library.txt", "--gap", "10m"] },
   Fs, Disk, FileInfo, FileControl = fixtures.disk(),
@@ -23,7 +24,7 @@ test "Ctrl-Q quits, and the terminal is put back" {
 
 test "Ctrl-C isn't a success" {
   run_as_written()
-  Stdin.after(1s, "\x03")
+  Stdin.after(1s, ctrl_c)
   expect main() == 130
 }
 

@@ -4,7 +4,7 @@ import random { Rng }
 import system { FakeDisk }
 import extra/term_ui as ui
 import ./app { App }
-import ./fixtures { ctrl_r, ctrl_t, down, escape, up }
+import ./keys { ctrl_r, ctrl_t, down, escape, up }
 import ./view
 
 with Fs, Disk, FileInfo, FileControl = FakeDisk.new()

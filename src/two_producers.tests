@@ -1,7 +1,8 @@
 // Runs two copies of the real main on one simulated machine.
 import extra/tui
 import server/scenarios { HostProcess, becomes_true, read_file, start_command }
-import ./fixtures { ctrl_t, down }
+import ./fixtures
+import ./keys { ctrl_t, down }
 import ./main
 
 fn shows(process: HostProcess, text: Str) -> Bool {

@@ -1,6 +1,10 @@
 // A Session runs the view with no terminal.
 import ./files
-import ./fixtures { ctrl_r, ctrl_t, down, escape, news_log, up }
+import ./fixtures { news_log }
+import ./keys {
+  Input, alt, backspace, ctrl_r, ctrl_space, ctrl_t, ctrl_u, down, end, escape, home, left,
+  page_down, page_up, paste, up,
+}
 
 with Fs, Disk, FileInfo, FileControl = fixtures.disk()
 
@@ -58,7 +62,7 @@ test "typing lists the songs that fit, with their change in length" {
 
 test "a title that's pasted into the log is searched for, and its line ending isn't Enter" {
   var desk = Desk()
-  _ = desk.press("{down}\x1b[200~Pink  Moon\r\n\x1b[201~")
+  _ = desk.press(down + paste("Pink  Moon\r\n"))
   expect desk.app.typed == "Pink Moon" and desk.offered() == ["Pink Moon"]
   expect not desk.app.is_confirming
 }
@@ -173,7 +177,7 @@ test "the song that the dialog shows is the one that's saved, whatever keys it i
   expect screen.contains("Out 4:00 Vitamin C, by Can")
   expect screen.contains("In 4:00 Marquee Moon, by Television")
 
-  _ = desk.press(each("", up, down, "\x1b[5~", "\t", "\x7f", "\r", ctrl_r) + "y")
+  _ = desk.press(each("", up, down, page_up, "\t", backspace, "\r", ctrl_r) + "y")
   expect Fs.files["log.txt"]
     == fixtures.log_text.replace("Can | Vitamin C", "Television | Marquee Moon")
 }
@@ -183,7 +187,6 @@ test "the last song of a long list can be reached and swapped in" {
   songs = List.filled_by(1000, number => "4:00 | Low | Song {number}")
   Fs.files["library.txt"] = copy songs.join("\n").bytes
   var desk = Desk(size: (80, 100))
-  page_down = "\x1b[6~"
   expect desk.press("\t{page_down.repeat(30)}\ry").contains("Saved: Song 999 replaces Sinnerman")
 }
 
@@ -321,29 +324,28 @@ test "a library with a mistake in it isn't taken" {
   expect screen.contains("Not reloaded: library.txt: line 1") and screen.contains("Marquee Moon")
 }
 
-table Step | keys: Str {
-  earlier  | up
-  later    | down
-  tab      | "\t"
-  letter   | "m"
-  erase    | "\x7f"
-  enter    | "\r"
-  yes      | "y"
-  reload   | ctrl_r
-  back     | escape
-  undo     | ctrl_t
-  swap     | "\r\ry"
+test "whatever is pressed, the file matches the screen and has no clash" (
+  steps: List<(Input, Bool)>,
+) {
+  set_time_limit(120s)
+  var desk = Desk()
+  for (input, then_swaps) in steps.first_items(30) {
+    _ = desk.press(input.keys)
+    expect_file_matches(desk.app.log.value)
+
+    // Single keys would seldom get as far as a swap.
+    if then_swaps {
+      _ = desk.press("\r\ry")
+      expect_file_matches(desk.app.log.value)
+    }
+  }
 }
 
-test "whatever is pressed, the file matches the screen and has no clash" (steps: List<Step>) {
-  var desk = Desk()
-  for step in steps.first_items(30) {
-    _ = desk.press(step.keys)
-    (_, saved) = files.open_log("log.txt", 600)
-    expect saved.slots.map(slot => slot.start) == desk.app.log.slots.map(slot => slot.start)
-    for at in 0..5 {
-      expect saved.song_in(at) == desk.app.log.song_in(at) and not separation.has_clash(saved, at)
-    }
+fn expect_file_matches(shown: Log) {
+  (_, saved) = files.open_log("log.txt", 600)
+  expect saved.slots.map(slot => slot.start) == shown.slots.map(slot => slot.start)
+  for at in 0..5 {
+    expect saved.song_in(at) == shown.song_in(at) and not separation.has_clash(saved, at)
   }
 }
 
@@ -514,7 +516,7 @@ test "a song that would move a fixed break is held back, and the next such break
   expect desk.press("").contains("22:55:00 0:10 [News] fixed")
   expect desk.press("pink").contains("1 held back. Pink Moon: News at 22:55:00 would be 1:12 late")
   expect desk.press("\t{down}{down}harvest").contains("News at 22:59:10 would be 1:01 early")
-  expect desk.press("\x15").contains("3 held back") and desk.offered() == ["Marquee Moon"]
+  expect desk.press(ctrl_u).contains("3 held back") and desk.offered() == ["Marquee Moon"]
 
   // Nothing is fixed after the last slot.
   expect desk.press("\t{down}{down}pink\ry").contains("Saved: Pink Moon replaces Sunflower")
@@ -547,7 +549,7 @@ test "a song is offered if the fills before the news can take up all of its chan
   var desk = news_desk()
   expect desk.offered() == ["Roundabout", "Tender", "Sunrise", "Goldfinger", "Remember", "Rosanna"]
   expect desk.press("bliss").contains("1 held back. Bliss: News at 01:00:00 would be 0:01 late")
-  expect desk.press("\x15loser")
+  expect desk.press("{ctrl_u}loser")
     .contains("1 held back. Loser: News at 01:00:00 would be 0:01 early")
 
   var wider = news_desk(gap: 600)
@@ -741,7 +743,7 @@ test "the slot of a swap that's taken back is scrolled into sight" {
   lines = List.filled_by(100, at => "{time_text(180 * at)} | 3:00 | Band {at} | Tune {at}")
   Fs.files["log.txt"] = copy lines.join("\n").bytes
   var desk = Desk()
-  expect not desk.press("pink\ry\x1b[F").contains("00:00:00")
+  expect not desk.press("pink\ry{end}").contains("00:00:00")
   expect desk.app.slot == 99 and desk.press(ctrl_t).contains("00:00:00 3:00 Band 0 Tune 0")
 }
 
@@ -989,17 +991,7 @@ test "a character of any other alphabet answers the dialog" (char: Char) {
 test "a key that isn't a character, or a paste, leaves the dialog as it is" {
   var desk = four_song_desk()
   dialog = desk.press("tender\r")
-  keys = each(
-    "\r",
-    "\t",
-    "\x7f",
-    "\x15",
-    "\x00",
-    "\x1by",
-    "\x1bn",
-    "\x1b[200~y\x1b[201~",
-    "\x1b[200~n\x1b[201~",
-  )
+  keys = each("\r", "\t", backspace, ctrl_u, ctrl_space, alt('y'), alt('n'), paste("y"), paste("n"))
   expect desk.press(keys) == dialog and saved_log() == news_log
 }
 
@@ -1037,30 +1029,6 @@ test "Esc in the search clears the message too" {
   expect desk.app.typed.is_empty()
 }
 
-// One key, paste or click. The search is in row 21 of a news_desk, and the log's slots are above
-// it.
-table Input    | keys: Str {
-  earlier      | up
-  later        | down
-  left         | "\x1b[D"
-  home         | "\x1b[H"
-  line_start   | "\x01"
-  word_back    | "\x1bb"
-  page_down    | "\x1b[6~"
-  tab          | "\t"
-  letter       | "e"
-  yes          | "y"
-  erase        | "\x7f"
-  cut          | "\x15"
-  paste        | "\x1b[200~e\x1b[201~"
-  click_slot   | "\x1b[<0;2;4M\x1b[<0;2;4m"
-  click_search | "\x1b[<0;2;21M\x1b[<0;2;21m"
-  enter        | "\r"
-  back         | escape
-  reload       | ctrl_r
-  undo         | ctrl_t
-}
-
 fn Desk.message(self) -> Text {
   match @app.notice {
     some(:done(message) | :failed(message)) => message
@@ -1093,7 +1061,7 @@ test "whatever is pressed, a message stays until there's a newer one or Esc outs
 
 test "a new search is in the order that it was typed, though the last one's cursor was moved" {
   var desk = four_song_desk()
-  _ = desk.press("t{each(Input.left, Input.home).keys}\ttender")
+  _ = desk.press("t{each(left, home)}\ttender")
   expect desk.app.typed == "tender" and desk.offered() == ["Tender"]
 }
 
@@ -1111,6 +1079,6 @@ test "whatever came before, what's typed or pasted in the log is the whole searc
   if desk.session.focused_name() != log_name { _ = desk.press("\t") }
 
   first = each("e", "y", "{desk.app.typed}")
-  _ = desk.press(if is_pasted { "\x1b[200~{first}\x1b[201~nder" } else { "{first}nder" })
+  _ = desk.press(if is_pasted { "{paste(first)}nder" } else { "{first}nder" })
   expect desk.app.typed == "{first}nder"
 }
