@@ -58,6 +58,28 @@ pub const news_library = """
   4:30 | Toto | Rosanna
   """
 
+pub const four_song_library = """
+  4:15 | Yes | Roundabout
+  4:50 | Blur | Tender
+  2:40 | Ash | Goldfinger
+  3:30 | Air | Remember
+  """
+
+// This log and library come from different places, and spell names in different ways.
+pub const blues_log = """
+  22:00:00 | 3:00 | B.B. King | The Thrill Is Gone
+  22:03:00 | 4:00 | Wire | Mannequin
+  22:07:00 | 3:00 | Low | Words
+  """
+
+pub const typeset_library = """
+  3:30 | B. B. King | Sweet Little Angel
+  3:00 | B. B. King | The Thrill Is Gone
+  4:10 | Journey | Don’t Stop Believin’
+  3:13 | Fleetwood Mac | Don't Stop
+  2:50 | The Go\u{2010}Go’s | Vacation
+  """
+
 pub fn disk() -> FakeDisk {
   var station = FakeDisk.new()
   station.files["log.txt"] = copy log_text.bytes

@@ -2,10 +2,8 @@
 // and NOTES.md. The model shares no code with the program, and sees only the screen and the files.
 import random { Rng }
 import system { FakeDisk }
-import extra/term_ui as ui
-import ./app { App }
+import ./desk { Desk, saved_log, write_library }
 import ./keys { ctrl_r, ctrl_t, down, escape, up }
-import ./view
 
 with Fs, Disk, FileInfo, FileControl = FakeDisk.new()
 
@@ -137,12 +135,10 @@ fn Station.log_text(self) -> Text {
   text
 }
 
-fn Station.write_library(self) {
-  Fs.files["library.txt"] = copy @library.map(track => track.line()).join("\n").bytes
-}
+fn Station.library_text(self) -> Text { @library.map(track => track.line()).join("\n") }
 
 fn Station.expect_log(self, screen: Str) {
-  expect Fs.files["log.txt"] == @log_text()
+  expect saved_log() == @log_text()
   for at, play in @plays {
     start = @first_start + length_of(@plays[..at])
     shift = length_of(@plays[..at]) - length_of(@planned[..at])
@@ -206,13 +202,6 @@ fn Station.expect_offers(self, screen: Str, typed: Str) -> List<Track> {
   offers.sorted_by(track => list.cut_text("{track.artist} {track.title}").0.size)
 }
 
-// Returns the screen after these keys, with single spaces between its words.
-fn press(edit session: ui.Session, edit app: App, keys: Str) -> Text {
-  session.send_keys(keys)
-  frame = session.render((edit provider) => with ui.View = edit provider { view.show(edit app) })
-  frame.text().words().list().join(" ")
-}
-
 test "the screen and the file agree with a plain model, through moves, reloads and swaps" (
   seed: u64,
 ) {
@@ -233,10 +222,8 @@ test "the screen and the file agree with a plain model, through moves, reloads a
     library: random_tracks(7, "a", edit rng),
   }
 
-  Fs.files["log.txt"] = copy station.log_text().bytes
-  station.write_library()
-  var app = App.open("log.txt", "library.txt", station.gap), session = ui.Session.new((80, 32))
-  _ = press(edit session, edit app, "")
+  var desk =
+    Desk(log: station.log_text(), library: station.library_text(), gap: station.gap, size: (80, 32))
 
   for round in ["b", "c", "d", "e", "f"] {
     // The slot is chosen after the typing, so the search has to follow it.
@@ -244,36 +231,36 @@ test "the screen and the file agree with a plain model, through moves, reloads a
     slot = rng.below(slot_count)
     arrows = up.repeat(max(station.slot - slot, 0)) + down.repeat(max(slot - station.slot, 0))
     station.slot = slot
-    var screen = press(edit session, edit app, "\t{typed}\t{arrows}\t")
+    var screen = desk.press("\t{typed}\t{arrows}\t")
     if rng.chance(0.3) {
       station.library = station.library[3..] + random_tracks(3, round, edit rng)
-      station.write_library()
-      screen = press(edit session, edit app, ctrl_r)
+      write_library(station.library_text())
+      screen = desk.press(ctrl_r)
     }
 
     for _ in 0..rng.below(3) {
       message = station.take_back()
-      screen = press(edit session, edit app, ctrl_t)
+      screen = desk.press(ctrl_t)
       expect screen.contains(message)
       if message.starts_with("Taken back") {
         typed = ""
-        screen = press(edit session, edit app, "\t")
+        screen = desk.press("\t")
       }
     }
 
     station.expect_log(screen)
     offers = station.expect_offers(screen, typed)
     if offers.is_empty() {
-      _ = press(edit session, edit app, "\ry")
-      screen = press(edit session, edit app, escape)
+      _ = desk.press("\ry")
+      screen = desk.press(escape)
     } else {
       choice = rng.below(offers.size)
       track = offers[choice]
-      dialog = press(edit session, edit app, "{down.repeat(choice)}\r")
+      dialog = desk.press("{down.repeat(choice)}\r")
       station.expect_dialog(dialog, track)
       station.last_swap = (station.slot, station.plays)
       station.plays = station.swapped(track)
-      screen = press(edit session, edit app, "y")
+      screen = desk.press("y")
       expect screen.contains("Saved: {track.title}")
     }
 

@@ -1,36 +1,13 @@
-// A Session runs the view with no terminal.
+import system { FakeDisk }
+import ./desk { Desk, saved_log, write_library, write_log }
 import ./files
-import ./fixtures { news_log }
+import ./fixtures { blues_log, four_song_library, log_text, news_log, swapped_text }
 import ./keys {
   Input, alt, backspace, ctrl_r, ctrl_space, ctrl_t, ctrl_u, down, end, escape, home, left,
   page_down, page_up, paste, up,
 }
 
-with Fs, Disk, FileInfo, FileControl = fixtures.disk()
-
-type Desk { app: App, session: ui.Session }
-
-fn Desk.new(gap: Size = 600, size: (Int, Int) = (80, 24)) -> Desk {
-  var desk = Desk { app: App.open("log.txt", "library.txt", gap), session: ui.Session.new(size) }
-  _ = desk.render()
-  desk
-}
-
-fn Desk.render(edit self) -> tui.Frame {
-  @session.render((edit provider) => with ui.View = edit provider { show(edit @app) })
-}
-
-// Returns the screen after these keys, with single spaces between its words.
-fn Desk.press(edit self, keys: Str) -> Text {
-  @session.send_keys(keys)
-  @render().text().words().list().join(" ")
-}
-
-// Returns each run of lit letters on the screen.
-fn Desk.lit(edit self) -> List<Text> {
-  lit = @render().runs().flat_map(row => row.filter(run => run.style.color == :green))
-  lit.map(run => run.text)
-}
+with Fs, Disk, FileInfo, FileControl = FakeDisk.new()
 
 test "the screen shows the log, and the end of the selected slot's hour" {
   var desk = Desk()
@@ -78,21 +55,20 @@ test "the screen says why nothing is offered" {
   expect desk.press("{down}good").contains("Feeling Good: Nina Simone also plays at 00:00:00")
   expect desk.press("x").contains("No other song matches")
 
-  Fs.files["log.txt"] = copy "{fixtures.log_text}\n00:03:00 | 3:00 | Low | Words".bytes
-  var clashing = Desk(gap: 661)
+  var clashing = Desk(log: "{log_text}\n00:03:00 | 3:00 | Low | Words", gap: 661)
   _ = clashing.press(down.repeat(5))
   expect clashing.press("pink")
     .contains("Nina Simone is too close already, at 23:45:00 and 00:00:00")
 }
 
 test "the screen gives both times of a pair that's too close, though the artist's name is long" {
-  Fs.files["log.txt"] = copy """
+  log = """
     22:00:00 | 3:00 | Wire | Mannequin
     22:03:00 | 3:00 | Crosby, Stills, Nash & Young | Ohio
     22:06:00 | 3:00 | Crosby, Stills, Nash & Young | Helpless
-    """.bytes
+    """
 
-  var desk = Desk()
+  var desk = Desk(log: log)
   expect desk.press("").cut_text("held back").1?.contains("22:06:00") == true
 }
 
@@ -101,8 +77,7 @@ test "each kind of reason is shown in full, for names of up to 90 letters" {
   words = each(1, 5, 10, 18)
   artist = List.filled(words, "Band").join(" ")
   title = List.filled(words, "Tune").join(" ")
-  log = "{fixtures.log_text}\n00:03:00 | 3:00 | Eno | Golden Hours"
-  Fs.files["log.txt"] = copy log.replace("Nina Simone", artist).bytes
+  log = "{log_text}\n00:03:00 | 3:00 | Eno | Golden Hours".replace("Nina Simone", artist)
   (song, gap, keys, reason) = each(
     ("3:00 | {artist} | {title}", 600, down, "{title}: {artist} also plays at 00:00:00"),
     ("1:00 | Low | {title}", 600, down, "{title}: under 3:00 puts {artist} too close"),
@@ -113,32 +88,31 @@ test "each kind of reason is shown in full, for names of up to 90 letters" {
       "{artist} is too close already, at 23:45:00 and 00:00:00",
     ),
   )
-  Fs.files["library.txt"] = copy song.bytes
 
-  var desk = Desk(gap)
+  var desk = Desk(log: log, library: song, gap: gap)
   shown = desk.press(keys).replace("│", " ").words().list().join(" ")
   expect shown.contains("1 held back. {reason}")
 }
 
 test "the count has every match that's held back, and the reason is the best one's" {
-  Fs.files["log.txt"] = copy """
+  log = """
     22:00:00 | 3:00 | Low | Words
     22:03:00 | 3:00 | Can | Spoon
     22:06:00 | 4:00 | Wire | Mannequin
     22:10:00 | 4:00 | Eno | Baby's on Fire
     22:14:00 | 3:00 | Björk | Jóga
     22:17:00 | 3:00 | Can | Vitamin C
-    """.bytes
-  Fs.files["library.txt"] = copy """
+    """
+  library = """
     4:00 | Wire | Mannequin
     2:00 | Pixies | Gouge Away
     3:00 | Slint | Washer
     2:59 | Nico | These Days
     4:00 | Can | Halleluwah
     4:00 | Eno | Golden Hours
-    """.bytes
+    """
 
-  var desk = Desk()
+  var desk = Desk(log: log, library: library)
   expect desk.press("{down}{down}").contains("4 held back. Gouge Away: under 3:00 puts Can too")
   expect desk.offered() == ["Washer"]
   expect desk.press("g").contains("2 held back.")
@@ -158,13 +132,13 @@ test "the arrows choose a song while searching, and a slot again after Esc" {
 test "a confirmed swap moves the later slots, shows the drift and is saved" {
   var desk = Desk()
   expect desk.press("{down}pink\r").contains("In 4:12 Pink Moon, by Nick Drake")
-  expect Fs.files["log.txt"] == fixtures.log_text
+  expect saved_log() == log_text
 
   screen = desk.press("y")
   expect screen.contains("23:49:00 4:12 Nick Drake") and screen.contains("23:53:12 +0:12 3:00 Wire")
   expect screen.contains("The 23:00 hour ends at 00:00:12, drift +0:12")
   expect screen.contains("Saved: Pink Moon replaces Vitamin C")
-  expect Fs.files["log.txt"] == fixtures.swapped_text
+  expect saved_log() == swapped_text
 
   // The swap has made room for a song that was too short before.
   expect desk.press("{down}harvest\ry").contains("The 23:00 hour ends at 00:00:11, drift +0:11")
@@ -178,22 +152,20 @@ test "the song that the dialog shows is the one that's saved, whatever keys it i
   expect screen.contains("In 4:00 Marquee Moon, by Television")
 
   _ = desk.press(each("", up, down, page_up, "\t", backspace, "\r", ctrl_r) + "y")
-  expect Fs.files["log.txt"]
-    == fixtures.log_text.replace("Can | Vitamin C", "Television | Marquee Moon")
+  expect saved_log() == log_text.replace("Can | Vitamin C", "Television | Marquee Moon")
 }
 
 test "the last song of a long list can be reached and swapped in" {
   set_time_limit(120s)
   songs = List.filled_by(1000, number => "4:00 | Low | Song {number}")
-  Fs.files["library.txt"] = copy songs.join("\n").bytes
-  var desk = Desk(size: (80, 100))
+  var desk = Desk(library: songs.join("\n"), size: (80, 100))
   expect desk.press("\t{page_down.repeat(30)}\ry").contains("Saved: Song 999 replaces Sinnerman")
 }
 
 test "nothing is swapped without a y, or if nothing is offered" {
   var desk = Desk()
   _ = desk.press(down + each("pink\r\r\r\rny", "harvest\ry", "pink\r{escape}"))
-  expect Fs.files["log.txt"] == fixtures.log_text and not desk.app.is_confirming
+  expect saved_log() == log_text and not desk.app.is_confirming
 }
 
 test "a swap that can't be saved isn't made" {
@@ -201,15 +173,15 @@ test "a swap that can't be saved isn't made" {
   Fs.free_bytes = 0
   screen = desk.press("{down}pink\ry")
   expect screen.contains("Not saved: log.txt") and screen.contains("23:49:00 4:00 Can Vitamin C")
-  expect Fs.files["log.txt"] == fixtures.log_text
+  expect saved_log() == log_text
 }
 
 test "someone else's change to the log isn't written over" {
   var desk = Desk()
-  edited = "{fixtures.log_text}\n# Read the weather"
-  Fs.files["log.txt"] = copy edited.bytes
+  edited = "{log_text}\n# Read the weather"
+  write_log(edited)
   expect desk.press("{down}pink\ry").contains("Not saved: the log file has changed")
-  expect Fs.files["log.txt"] == edited
+  expect saved_log() == edited
 }
 
 test "a log that has been removed isn't written again" {
@@ -227,7 +199,7 @@ test "a save whose sync failed can be tried again, and then outlasts a power cut
   screen = desk.press("{down}pink\ry")
   expect screen.contains(if syncs == 0 { "Not saved: log.txt" } else { "didn't finish: log.txt" })
   expect screen.contains("23:49:00 4:00 Can Vitamin C")
-  expect Fs.files["log.txt"] == if syncs == 0 { fixtures.log_text } else { fixtures.swapped_text }
+  expect saved_log() == if syncs == 0 { log_text } else { swapped_text }
 
   Fs.syncs_before_failure = none
   if syncs == 1 {
@@ -236,14 +208,14 @@ test "a save whose sync failed can be tried again, and then outlasts a power cut
 
   expect desk.press("pink\ry").contains("Saved: Pink Moon")
   Disk.restart(each(0..10))
-  expect Fs.files["log.txt"] == fixtures.swapped_text
+  expect saved_log() == swapped_text
 }
 
 test "a swap that's in the file isn't called not saved, though the last sync failed" {
   var desk = Desk()
   Fs.syncs_before_failure = 1
   screen = desk.press("{down}pink\ry")
-  expect Fs.files["log.txt"] == fixtures.swapped_text and not screen.contains("Not saved")
+  expect saved_log() == swapped_text and not screen.contains("Not saved")
 }
 
 fn fail_at(step: Int, fault: Str) {
@@ -270,15 +242,15 @@ test "whichever step of a save fails, what the screen says of the file is true" 
   fault = each("one call", "all calls", "syncs", "space")
   fail_at(step, fault)
   screen = desk.press("{down}pink\ry")
-  text = Fs.files["log.txt"]
+  text = saved_log()
   if screen.contains("Not saved") {
-    expect text == fixtures.log_text
+    expect text == log_text
   } else if screen.contains("Saved:") {
-    expect text == fixtures.swapped_text
+    expect text == swapped_text
   } else {
     // There's doubt only if the swap is in the file, or the file can't be read.
     expect screen.contains("The file may have the swap")
-    expect text == fixtures.swapped_text or (text == fixtures.log_text and fault == "all calls")
+    expect text == swapped_text or (text == log_text and fault == "all calls")
   }
 
   // The steps reach past the end of the save.
@@ -290,14 +262,14 @@ test "a power cut leaves the old log or the new, and the new once it's called sa
   Disk.power_loss_after = each(0..12)
   is_saved = desk.press("{down}pink\ry").contains("Saved:")
   Disk.restart(each(0..10))
-  text = Fs.files["log.txt"]
-  expect text == fixtures.swapped_text or (text == fixtures.log_text and not is_saved)
+  text = saved_log()
+  expect text == swapped_text or (text == log_text and not is_saved)
 }
 
 test "Ctrl-R picks up edits to the library, and the log keeps its songs and its drift" {
   var desk = Desk()
   _ = desk.press("{down}pink\ry{down}moon")
-  Fs.files["library.txt"] = copy "3:00 | The Police | Walking on the Moon".bytes
+  write_library("3:00 | The Police | Walking on the Moon")
   screen = desk.press(ctrl_r)
   expect screen.contains("Walking on the Moon") and not screen.contains("Marquee")
   expect screen.contains("23:49:00 4:12 Nick Drake Pink Moon") and screen.contains("drift +0:12")
@@ -319,7 +291,7 @@ test "after a move, a reload or a swap, the list is for the slot and what's type
 
 test "a library with a mistake in it isn't taken" {
   var desk = Desk()
-  Fs.files["library.txt"] = copy "3 minutes | The Police | Roxanne".bytes
+  write_library("3 minutes | The Police | Roxanne")
   screen = desk.press(ctrl_r)
   expect screen.contains("Not reloaded: library.txt: line 1") and screen.contains("Marquee Moon")
 }
@@ -354,36 +326,13 @@ test "a screen of any size can be drawn" (columns: u8, rows: u8) {
   _ = desk.press("{down}moon\r")
 }
 
-// This log and library come from different places, and spell names in different ways.
-const blues_log = """
-  22:00:00 | 3:00 | B.B. King | The Thrill Is Gone
-  22:03:00 | 4:00 | Wire | Mannequin
-  22:07:00 | 3:00 | Low | Words
-  """
-
-const typeset_library = """
-  3:30 | B. B. King | Sweet Little Angel
-  3:00 | B. B. King | The Thrill Is Gone
-  4:10 | Journey | Don’t Stop Believin’
-  3:13 | Fleetwood Mac | Don't Stop
-  2:50 | The Go\u{2010}Go’s | Vacation
-  """
-
-fn blues_desk(gap: Size = 1800) -> Desk {
-  Fs.files["log.txt"] = copy blues_log.bytes
-  Fs.files["library.txt"] = copy typeset_library.bytes
-  Desk(gap)
-}
-
-fn Desk.offered(self) -> List<Text> { @app.offers.songs.map(id => @app.log.songs.at(id).title) }
-
 test "an artist isn't offered straight after himself, though the library spaces his name" {
-  var desk = blues_desk()
+  var desk = Desk(:blues)
   screen = desk.press("{down}angel")
   expect desk.offered().is_empty()
   expect screen.contains("1 held back. Sweet Little Angel: B. B. King also plays at 22:00:00")
   _ = desk.press("\ry")
-  expect Fs.files["log.txt"] == blues_log
+  expect saved_log() == blues_log
 }
 
 // Each pair looks the same on the screen. A library that's made from a Mac's file names has its
@@ -395,14 +344,12 @@ test "an artist isn't offered next to a play whose name only looks the same" {
     ("Can", "Can\u{200b}"),
     ("Can", "\u{feff}Can"),
   )
-  Fs.files["log.txt"] = copy blues_log.replace("B.B. King", playing).bytes
-  Fs.files["library.txt"] = copy "3:00 | {listed} | Encore".bytes
-  var desk = Desk()
+  var desk = Desk(log: blues_log.replace("B.B. King", playing), library: "3:00 | {listed} | Encore")
   expect desk.press(down).contains("1 held back") and desk.offered().is_empty()
 }
 
 test "an artist who is spelled in two ways is offered at exactly the gap, and no nearer" {
-  var at_gap = blues_desk(gap: 240), too_near = blues_desk(gap: 241)
+  var at_gap = Desk(:blues, gap: 240), too_near = Desk(:blues, gap: 241)
   _ = at_gap.press("{down}{down}angel")
   expect at_gap.offered() == ["Sweet Little Angel"]
   expect too_near.press("{down}{down}angel").contains("1 held back")
@@ -410,7 +357,7 @@ test "an artist who is spelled in two ways is offered at exactly the gap, and no
 }
 
 test "a slot's own song isn't offered under another spelling" {
-  var desk = blues_desk()
+  var desk = Desk(:blues)
   expect desk.press("thrill").contains("No other song matches")
 }
 
@@ -427,9 +374,8 @@ test "plays are marked if their artists differ only in spaces and marks" {
   ]
   var text = ""
   for at, artist in artists { text.add("{time_text(180 * at)} | 3:00 | {artist} | Song\n") }
-  Fs.files["log.txt"] = copy text.bytes
 
-  var desk = Desk(gap: 1800, size: (80, 40))
+  var desk = Desk(log: text, gap: 1800, size: (80, 40))
   screen = desk.press("")
   for at, artist in artists {
     expect screen.contains("3:00 {if at < 4 { "! " } else { "" }}{artist} Song")
@@ -437,27 +383,27 @@ test "plays are marked if their artists differ only in spaces and marks" {
 }
 
 test "a title is found with either apostrophe, or with none" {
-  var desk = blues_desk()
+  var desk = Desk(:blues)
   _ = desk.press(down + each("don't stop", "don’t stop", "dont stop"))
   expect desk.offered().sorted() == ["Don't Stop", "Don’t Stop Believin’"]
 }
 
 test "an apostrophe is lit like a letter, and so are the right letters after it" {
-  var desk = blues_desk()
+  var desk = Desk(:blues)
   _ = desk.press(down + each("don't stop", "don’t stop"))
   expect desk.lit().sorted() == ["Don't", "Don’t", "Stop", "Stop"]
 
-  var other = blues_desk()
+  var other = Desk(:blues)
   _ = other.press("{down}believin'")
   expect other.offered() == ["Don’t Stop Believin’"] and other.lit() == ["Believin’"]
 }
 
 test "an artist is found by the keyboard's marks, and saved with the library's" {
-  var desk = blues_desk()
+  var desk = Desk(:blues)
   screen = desk.press("{down}go-go's\ry")
   expect screen.contains("22:03:00 2:50 The Go\u{2010}Go’s Vacation")
   expect screen.contains("22:05:50 -1:10 3:00 Low") and screen.contains("drift -1:10")
-  expect Fs.files["log.txt"] == """
+  expect saved_log() == """
     22:00:00 | 3:00 | B.B. King | The Thrill Is Gone
     22:03:00 | 2:50 | The Go\u{2010}Go’s | Vacation
     22:05:50 | 3:00 | Low | Words
@@ -472,14 +418,14 @@ test "a song is found by the keyboard's own letters and marks, and by a pasted s
     ("yoasobi", "Idol"),
     ("over\u{a0}the", "Over the Rainbow"),
   )
-  Fs.files["library.txt"] = copy """
+  library = """
     4:00 | Israel Kamakawiwo\u{2bb}ole | Over the Rainbow
     4:00 | New Order | Blue Monday (12\u{2033} Mix)
     4:00 | Nena | Die Straße
     4:00 | \u{ff39}\u{ff2f}\u{ff21}\u{ff33}\u{ff2f}\u{ff22}\u{ff29} | Idol
-    """.bytes
+    """
 
-  var desk = Desk()
+  var desk = Desk(library: library)
   _ = desk.press(typed)
   expect desk.offered() == [title]
 }
@@ -493,8 +439,7 @@ const ident_log = """
   """
 
 test "a break has a row and an hour, never clashes, and its time counts toward the gap" {
-  Fs.files["log.txt"] = copy ident_log.bytes
-  var at_gap = Desk(gap: 310), too_near = Desk(gap: 311)
+  var at_gap = Desk(log: ident_log, gap: 310), too_near = Desk(log: ident_log, gap: 311)
   screen = at_gap.press("")
   expect screen.contains("22:55:00 0:10 [Ident]") and not screen.contains("!")
   expect screen.contains("The 22:00 hour ends at 23:00:10")
@@ -503,16 +448,14 @@ test "a break has a row and an hour, never clashes, and its time counts toward t
 
 test "a break can't be swapped, even if the log opens on it" {
   log = ident_log.cut('\n').1 else ""
-  Fs.files["log.txt"] = copy log.bytes
-  var desk = Desk()
+  var desk = Desk(log: log)
   screen = desk.press(each("", "pink", "pink\ry", "{ctrl_r}\r\ry", "pink\t{down}{down}\t\ry"))
   expect screen.contains("A break can't be swapped") and not screen.contains("held back")
-  expect desk.offered().is_empty() and Fs.files["log.txt"] == log
+  expect desk.offered().is_empty() and saved_log() == log
 }
 
 test "a song that would move a fixed break is held back, and the next such break is named" {
-  Fs.files["log.txt"] = copy ident_log.replace("[Ident]", "[News] fixed").bytes
-  var desk = Desk(gap: 0)
+  var desk = Desk(log: ident_log.replace("[Ident]", "[News] fixed"), gap: 0)
   expect desk.press("").contains("22:55:00 0:10 [News] fixed")
   expect desk.press("pink").contains("1 held back. Pink Moon: News at 22:55:00 would be 1:12 late")
   expect desk.press("\t{down}{down}harvest").contains("News at 22:59:10 would be 1:01 early")
@@ -523,47 +466,36 @@ test "a song that would move a fixed break is held back, and the next such break
 }
 
 test "a fill's row has its limits, and a song in brackets can be swapped" {
-  Fs.files["log.txt"] = copy news_log
+  log = news_log
     .replace("fill 0:20 to 1:00", "fill 0:40 to 0:40")
-    .replace("Sade | Cherish", "[dunkelbunt] | Cinnamon Girl").bytes
+    .replace("Sade | Cherish", "[dunkelbunt] | Cinnamon Girl")
 
-  var desk = Desk(gap: 300, size: (80, 40))
+  var desk = Desk(log: log, gap: 300, size: (80, 40))
   screen = desk.press("{down.repeat(5)}marquee\ry")
   expect screen.contains("00:50:10 0:40 [Link] fill 0:40 to 0:40")
   expect screen.contains("00:58:30 1:30 [Bed] fill 0:30 to 2:30")
   expect screen.contains("Saved: Marquee Moon replaces Cinnamon Girl")
 }
 
-// Opens the log in Spoon's slot, on a screen that has room for all of it.
-fn news_desk(gap: Size = 300, log: Str = news_log) -> Desk {
-  Fs.files["log.txt"] = copy log.bytes
-  Fs.files["library.txt"] = copy fixtures.news_library.bytes
-  var desk = Desk(gap, size: (80, 40))
-  _ = desk.press(down)
-  desk
-}
-
-fn saved_log() -> Text { Fs.files["log.txt"].utf8_lossy() }
-
 test "a song is offered if the fills before the news can take up all of its change" {
-  var desk = news_desk()
+  var desk = Desk(:news)
   expect desk.offered() == ["Roundabout", "Tender", "Sunrise", "Goldfinger", "Remember", "Rosanna"]
   expect desk.press("bliss").contains("1 held back. Bliss: News at 01:00:00 would be 0:01 late")
   expect desk.press("{ctrl_u}loser")
     .contains("1 held back. Loser: News at 01:00:00 would be 0:01 early")
 
-  var wider = news_desk(gap: 600)
+  var wider = Desk(:news, gap: 600)
   expect not wider.press("").contains("!")
 }
 
 test "no kind of break can be swapped" {
-  var desk = news_desk()
+  var desk = Desk(:news)
   expect desk.press(down.repeat(each(1, 3, 5, 8))).contains("A break can't be swapped")
   expect not desk.press("tender\ry").contains("held back") and saved_log() == news_log
 }
 
 test "the nearest fill takes up a change first, and the next swap starts from its new length" {
-  var desk = news_desk()
+  var desk = Desk(:news)
   expect desk.press("tender\ry").contains("00:51:00 +0:50 0:20 [Link]")
   expect saved_log() == """
     00:40:00 | 3:00 | Wire | Mannequin
@@ -580,7 +512,7 @@ test "the nearest fill takes up a change first, and the next swap starts from it
     01:06:00 | 4:00 | Moby | Porcelain
     """
 
-  if each(false, true) { desk = news_desk(log: saved_log()) }
+  if each(false, true) { desk = Desk(:news, log: saved_log()) }
   expect desk.press("goldfinger\ry").contains("The 00:00 hour ends at 01:00:00, no drift")
   expect saved_log().contains("00:48:50 | 1:00 | [Link] fill 0:20 to 1:00")
   expect saved_log().contains("00:57:30 | 2:30 | [Bed] fill 0:30 to 2:30\n01:00:00 | 3:00 | [News]")
@@ -588,20 +520,20 @@ test "the nearest fill takes up a change first, and the next swap starts from it
 
 test "a fill's line keeps its spacing, and the lines that its change spares are untouched" {
   log = news_log.replace("00:50:10 | 0:40 | [Link] fill", "00:50:10|0:40|[Link]  fill")
-  var desk = news_desk(log: log)
+  var desk = Desk(:news, log: log)
   _ = desk.press("roundabout\ry")
   expect saved_log().contains("\n00:50:25|0:25|[Link]  fill 0:20 to 1:00\n")
   expect saved_log().lines()[5..] == log.lines()[5..]
 }
 
 test "a long song mustn't pull two later plays together by shrinking a fill" {
-  var desk = news_desk(gap: 720)
+  var desk = Desk(:news, gap: 720)
   expect desk.offered().has("Tender")
   expect desk.press("sunrise").contains("1 held back. Sunrise: over 4:50 puts Low too close")
 }
 
 test "a short song can mend two later plays by stretching a fill" {
-  var desk = news_desk(gap: 780)
+  var desk = Desk(:news, gap: 780)
   expect desk.press("").count("! Low") == 2 and desk.offered() == ["Goldfinger", "Remember"]
   screen = desk.press("remember\ry")
   expect screen.contains("Saved: Remember") and not screen.contains("!")
@@ -609,25 +541,25 @@ test "a short song can mend two later plays by stretching a fill" {
 
 test "a pair that only a move of a fixed break could mend is called too close already" {
   log = news_log.replace("[Link] fill 0:20 to 1:00", "[Link] fixed")
-  var desk = news_desk(gap: 780, log: log)
+  var desk = Desk(:news, log: log, gap: 780)
   expect desk.press("").contains("Low is too close already, at 00:47:10 and 01:03:00")
 }
 
 test "a song mustn't pull its own artist nearer by shrinking a fill" {
-  var at_gap = news_desk(gap: 460), too_near = news_desk(gap: 461)
+  var at_gap = Desk(:news, gap: 460), too_near = Desk(:news, gap: 461)
   expect at_gap.offered().has("Rosanna")
   expect too_near.press("rosanna").contains("1 held back. Rosanna: Toto also plays at 00:55:00")
 }
 
 test "a fill before the slot doesn't help, and nor does a fixed break before it hinder" {
-  var desk = news_desk(log: news_log.replace("[Bed] fill 0:30 to 2:30", "[Bed]"))
+  var desk = Desk(:news, log: news_log.replace("[Bed] fill 0:30 to 2:30", "[Bed]"))
   expect desk.press(down.repeat(6)).contains("Replace Africa") and desk.offered() == ["Remember"]
   screen = desk.press("{down.repeat(3)}roundabout\ry")
   expect screen.contains("01:07:15 +1:15 4:00 Moby") and screen.contains("drift +1:15")
 }
 
 test "what the fills can't take up moves a break that isn't fixed" {
-  var desk = news_desk(log: news_log.replace("[News] fixed", "[News]"))
+  var desk = Desk(:news, log: news_log.replace("[News] fixed", "[News]"))
   expect desk.press("bliss\ry").contains("The 00:00 hour ends at 01:00:01, drift +0:01")
   expect saved_log().contains("01:00:01 | 3:00 | [News]\n")
 }
@@ -644,21 +576,21 @@ fn Desk.dialog_for(edit self, typed: Str) -> Text {
 }
 
 test "the dialog gives the fills' total change, and the hour's line as it would read" {
-  var desk = news_desk()
+  var desk = Desk(:news)
   expect desk.dialog_for("tender")
     == "4:50  Tender, by Blur; Fills shrink by 0:50; The 00:00 hour ends at 01:00:00, no drift"
   _ = desk.press("y")
 
-  if each(false, true) { desk = news_desk(log: saved_log()) }
+  if each(false, true) { desk = Desk(:news, log: saved_log()) }
   expect desk.dialog_for("goldfinger").contains("; Fills grow by 2:10; ")
 
-  desk = news_desk(log: news_log.replace("[News] fixed", "[News]"))
+  desk = Desk(:news, log: news_log.replace("[News] fixed", "[News]"))
   expect desk.dialog_for("bliss")
     .ends_with("; Fills shrink by 1:20; The 00:00 hour ends at 01:00:01, drift +0:01")
 }
 
 test "the dialog says nothing of fills if none would change" {
-  var desk = news_desk(log: news_log.replace("[Bed] fill 0:30 to 2:30", "[Bed]"))
+  var desk = Desk(:news, log: news_log.replace("[Bed] fill 0:30 to 2:30", "[Bed]"))
   expect desk.dialog_for("{down.repeat(6)}remember")
     == "3:30  Remember, by Air; The 00:00 hour ends at 01:00:00, no drift"
 
@@ -670,27 +602,13 @@ test "the dialog says nothing of fills if none would change" {
 
 test "a fill in the next hour counts toward the fills' total, but doesn't mend this hour's drift" {
   log = news_log.replace("[News] fixed", "[News] fill 2:00 to 3:00")
-  var desk = news_desk(log: log)
+  var desk = Desk(:news, log: log)
   expect desk.dialog_for("bliss")
     .ends_with("; Fills shrink by 1:21; The 00:00 hour ends at 01:00:01, drift +0:01")
 }
 
-const four_songs = """
-  4:15 | Yes | Roundabout
-  4:50 | Blur | Tender
-  2:40 | Ash | Goldfinger
-  3:30 | Air | Remember
-  """
-
-fn four_song_desk(log: Str = news_log) -> Desk {
-  var desk = news_desk(log: log)
-  Fs.files["library.txt"] = copy four_songs.bytes
-  _ = desk.press(ctrl_r)
-  desk
-}
-
 test "Ctrl-T puts back the song, the fills and the file, and the next swap starts from those" {
-  var desk = four_song_desk()
+  var desk = Desk(:four_songs)
   at_first = desk.press(ctrl_t)
   expect at_first.contains("No swap to take back")
   screen = desk.press("tender\ry")
@@ -707,7 +625,7 @@ test "Ctrl-T puts back the song, the fills and the file, and the next swap start
 }
 
 test "only the last swap can be taken back, and only once" {
-  var desk = four_song_desk()
+  var desk = Desk(:four_songs)
   _ = desk.press("tender\ry")
   with_tender = saved_log()
   screen = desk.press("goldfinger\ry{ctrl_t}")
@@ -725,12 +643,12 @@ test "the lines that a swap rewrote come back just as they were written" {
     .replace("00:43:00 | 4:00 | Can | Spoon", "00:43:00|0:04:00|Can|Spoon")
     .replace("| 0:40 |", "| 00:40 |")
     .replace("\n", "\r\n")
-  var desk = four_song_desk(log)
+  var desk = Desk(:four_songs, log: log)
   expect desk.press("tender\ry{ctrl_t}").contains("Taken back") and saved_log() == log
 }
 
 test "Ctrl-T chooses the swap's slot, clears the search and gives the keys to the log" {
-  var desk = four_song_desk()
+  var desk = Desk(:four_songs)
   expect desk.press("{down.repeat(9)}roundabout\ry").contains("drift +1:15")
   screen = desk.press("{up}ten{ctrl_t}")
   expect screen.contains("Replace Sunflower at 01:03:00") and desk.app.typed.is_empty()
@@ -741,17 +659,16 @@ test "Ctrl-T chooses the swap's slot, clears the search and gives the keys to th
 
 test "the slot of a swap that's taken back is scrolled into sight" {
   lines = List.filled_by(100, at => "{time_text(180 * at)} | 3:00 | Band {at} | Tune {at}")
-  Fs.files["log.txt"] = copy lines.join("\n").bytes
-  var desk = Desk()
+  var desk = Desk(log: lines.join("\n"))
   expect not desk.press("pink\ry{end}").contains("00:00:00")
   expect desk.app.slot == 99 and desk.press(ctrl_t).contains("00:00:00 3:00 Band 0 Tune 0")
 }
 
 test "a swap can be taken back after a reload and a cancelled swap, but not in the dialog" {
-  var desk = four_song_desk()
+  var desk = Desk(:four_songs)
   _ = desk.press("tender\ry")
   with_tender = saved_log()
-  Fs.files["library.txt"] = copy "3:30 | Air | Remember".bytes
+  write_library("3:30 | Air | Remember")
   dialog = desk.press("{ctrl_r}remember\r{each("", ctrl_t)}")
   expect dialog.contains("In 3:30 Remember") and desk.press(ctrl_t) == dialog
   expect saved_log() == with_tender
@@ -763,10 +680,10 @@ test "a swap can be taken back after a reload and a cancelled swap, but not in t
 }
 
 test "taking back a swap doesn't write over someone else's change" {
-  var desk = four_song_desk()
+  var desk = Desk(:four_songs)
   _ = desk.press("tender\ry")
   edited = "{saved_log()}\n# checked"
-  Fs.files["log.txt"] = copy edited.bytes
+  write_log(edited)
   screen = desk.press(ctrl_t)
   expect screen.contains("Not taken back: the log file has changed")
   expect screen.contains("00:43:00 4:50 Blur Tender") and saved_log() == edited
@@ -777,7 +694,7 @@ test "taking back a swap doesn't write over someone else's change" {
 }
 
 test "a Ctrl-T that takes nothing back leaves the slot, the search and the keys where they were" {
-  var desk = four_song_desk()
+  var desk = Desk(:four_songs)
   has_swap = each(false, true)
   if has_swap { _ = desk.press("tender\ry") }
   Fs.free_bytes = 0
@@ -823,7 +740,7 @@ test "a swap that isn't saved leaves the one before it to be taken back" {
   expect desk.press("{down}marquee\ry").contains("Not saved")
   Fs.syncs_before_failure = none
   expect desk.press(ctrl_t).contains("Taken back: Vitamin C replaces Pink Moon")
-  expect saved_log() == fixtures.log_text
+  expect saved_log() == log_text
 }
 
 test "a swap whose save didn't finish has to be made again before Ctrl-T takes it back" {
@@ -837,7 +754,7 @@ test "a swap whose save didn't finish has to be made again before Ctrl-T takes i
   expect saved_log() == with_both
 
   expect desk.press("marquee\ry{ctrl_t}").contains("Taken back: Mannequin replaces Marquee Moon")
-  expect saved_log() == fixtures.swapped_text
+  expect saved_log() == swapped_text
 }
 
 test "whichever step of taking back fails, the screen is true, and Ctrl-T can be tried again" {
@@ -857,18 +774,17 @@ test "whichever step of taking back fails, the screen is true, and Ctrl-T can be
   fail_at(step, fault)
   screen = desk.press(ctrl_t)
   if screen.contains("Taken back:") {
-    expect saved_log() == fixtures.log_text
+    expect saved_log() == log_text
     return
   }
 
   // The steps reach past the end of the save.
   expect step < 29 and screen.contains("23:49:00 4:12 Nick Drake Pink Moon")
   if screen.contains("Not taken back: ") {
-    expect saved_log() == fixtures.swapped_text
+    expect saved_log() == swapped_text
   } else {
     expect screen.contains("The file may have the old song")
-    expect saved_log() == fixtures.log_text
-      or (saved_log() == fixtures.swapped_text and fault == "all calls")
+    expect saved_log() == log_text or (saved_log() == swapped_text and fault == "all calls")
   }
 
   Fs.failing_calls = []
@@ -876,7 +792,7 @@ test "whichever step of taking back fails, the screen is true, and Ctrl-T can be
   Fs.free_bytes = 1000
   expect desk.press(ctrl_t).contains("Taken back: Vitamin C replaces Pink Moon")
   Disk.restart(step)
-  expect saved_log() == fixtures.log_text
+  expect saved_log() == log_text
 }
 
 test "a power cut leaves the swap or the old log, and the old once it's called taken back" {
@@ -885,8 +801,7 @@ test "a power cut leaves the swap or the old log, and the old once it's called t
   Disk.power_loss_after = each(0..12)
   is_taken_back = desk.press(ctrl_t).contains("Taken back:")
   Disk.restart(each(0..10))
-  expect saved_log() == fixtures.log_text
-    or (saved_log() == fixtures.swapped_text and not is_taken_back)
+  expect saved_log() == log_text or (saved_log() == swapped_text and not is_taken_back)
 }
 
 test "a swap that someone else had made first is their change, and isn't taken back" {
@@ -910,11 +825,11 @@ test "a swap that someone else had made first is their change, and isn't taken b
 
   expect desk.press("pink\ry").contains("Saved: Pink Moon")
   expect desk.press(ctrl_t).contains("Not taken back: someone else had already made the same swap")
-  expect saved_log() == fixtures.swapped_text
+  expect saved_log() == swapped_text
 
   // The swap after it is this desk's own.
   expect desk.press("marquee\ry{ctrl_t}").contains("Taken back: Pink Moon replaces Marquee Moon")
-  expect saved_log() == fixtures.swapped_text
+  expect saved_log() == swapped_text
 }
 
 test "a swap that took several tries to save is taken back, whichever step of them failed" {
@@ -932,27 +847,27 @@ test "a swap that took several tries to save is taken back, whichever step of th
   }
 
   Fs.failing_calls = []
-  expect desk.press(ctrl_t).contains("Taken back") and saved_log() == fixtures.log_text
+  expect desk.press(ctrl_t).contains("Taken back") and saved_log() == log_text
 }
 
 test "a song that only looks a little like a break is still a song, and moves like one" {
   song = each("[spunge] | Ego", "[spunge] | Fixed", "[spunge] | filler", "Can | fixed")
-  var desk = four_song_desk("00:56:00 | 4:00 | Can | Spoon\n01:00:00 | 3:00 | {song}")
+  var desk = Desk(:four_songs, log: "00:56:00 | 4:00 | Can | Spoon\n01:00:00 | 3:00 | {song}")
   expect desk.app.log.has_song(1)
   _ = desk.press("{up}tender\ry")
   expect saved_log() == "00:56:00 | 4:50 | Blur | Tender\n01:00:50 | 3:00 | {song}"
 }
 
 test "a library with a break in it isn't reloaded, though a | makes the line as long as a song's" {
-  var desk = four_song_desk()
-  Fs.files["library.txt"] = copy "{four_songs}\n3:00 | [News] | fixed".bytes
+  var desk = Desk(:four_songs)
+  write_library("{four_song_library}\n3:00 | [News] | fixed")
   expect desk.press(ctrl_r).contains("Not reloaded: library.txt: line 5: this looks like a break")
   expect desk.offered() == ["Roundabout", "Tender", "Goldfinger", "Remember"]
   expect desk.press("ten").contains("Not reloaded: library.txt: line 5")
 }
 
 test "a search that's typed into the dialog cancels it, and its y doesn't swap" {
-  var desk = four_song_desk()
+  var desk = Desk(:four_songs)
   expect desk.press("\r\r").contains("In 4:15 Roundabout, by Yes")
   expect not desk.press("lady").contains("Swap the song")
   expect saved_log() == news_log and desk.app.typed == "ady"
@@ -965,8 +880,10 @@ test "a search that's typed into the dialog cancels it, and its y doesn't swap" 
 
 // Only y or Y is a yes. Any other character closes the dialog, and changes nothing else.
 fn expect_answers_dialog(char: Char) {
-  var desk = four_song_desk()
-  before = desk.press("r{down}")
+  var desk = Desk(:four_songs)
+
+  // Ctrl-R gives a message, which has to stay too.
+  before = desk.press("{ctrl_r}r{down}")
   title = desk.offered()[1]
   expect desk.press("\r").contains("{title}, by")
   after = desk.press("{char}")
@@ -989,14 +906,16 @@ test "a character of any other alphabet answers the dialog" (char: Char) {
 }
 
 test "a key that isn't a character, or a paste, leaves the dialog as it is" {
-  var desk = four_song_desk()
-  dialog = desk.press("tender\r")
+  var desk = Desk(:four_songs)
+
+  // Ctrl-R gives a message, which has to stay too.
+  dialog = desk.press("{ctrl_r}tender\r")
   keys = each("\r", "\t", backspace, ctrl_u, ctrl_space, alt('y'), alt('n'), paste("y"), paste("n"))
   expect desk.press(keys) == dialog and saved_log() == news_log
 }
 
 test "a search that begins with y confirms, and the screen goes on saying so until Ctrl-T" {
-  var desk = four_song_desk()
+  var desk = Desk(:four_songs)
   expect desk.press("\r\ryesterday").contains("Saved: Roundabout replaces Spoon")
   expect desk.app.typed == "esterday" and saved_log().contains("Yes | Roundabout")
 
@@ -1006,10 +925,10 @@ test "a search that begins with y confirms, and the screen goes on saying so unt
 }
 
 test "a swap that's refused is reported until Esc is pressed outside the dialog" {
-  var desk = four_song_desk()
+  var desk = Desk(:four_songs)
   refusal = "Not saved: the log file has changed. Quit and open it again"
   _ = desk.press("tender\r")
-  Fs.files["log.txt"] = copy "{news_log}\n# checked".bytes
+  write_log("{news_log}\n# checked")
   expect desk.press("yes").contains(refusal) and desk.app.typed == "es"
   expect desk.press("\r").contains(refusal) and desk.app.is_confirming
   expect desk.press(escape).contains(refusal) and not desk.app.is_confirming
@@ -1022,7 +941,7 @@ test "a swap that's refused is reported until Esc is pressed outside the dialog"
 }
 
 test "Esc in the search clears the message too" {
-  var desk = four_song_desk()
+  var desk = Desk(:four_songs)
   expect desk.press("{ctrl_t}ten").contains("No swap to take back")
   screen = desk.press(escape)
   expect screen.contains("Up and Down choose a slot") and not screen.contains("No swap")
@@ -1040,8 +959,8 @@ test "whatever is pressed, a message stays until there's a newer one or Esc outs
   inputs: List<Input>,
 ) {
   set_time_limit(120s)
-  var desk = four_song_desk()
-  if each(false, true) { Fs.files["log.txt"] = copy "{news_log}\n# checked".bytes }
+  var desk = Desk(:four_songs)
+  if each(false, true) { write_log("{news_log}\n# checked") }
   _ = desk.press("tender\ry")
 
   var message = desk.message()
@@ -1060,7 +979,7 @@ test "whatever is pressed, a message stays until there's a newer one or Esc outs
 }
 
 test "a new search is in the order that it was typed, though the last one's cursor was moved" {
-  var desk = four_song_desk()
+  var desk = Desk(:four_songs)
   _ = desk.press("t{each(left, home)}\ttender")
   expect desk.app.typed == "tender" and desk.offered() == ["Tender"]
 }
@@ -1070,7 +989,7 @@ test "whatever came before, what's typed or pasted in the log is the whole searc
   is_pasted: Bool,
 ) {
   set_time_limit(120s)
-  var desk = four_song_desk()
+  var desk = Desk(:four_songs)
 
   // The old search may be just what the new one begins with.
   _ = desk.press("e")
