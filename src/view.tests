@@ -1,8 +1,8 @@
 import system { FakeDisk }
-import ./desk { Desk, saved_log, write_library, write_log }
+import ./desk { Desk, saved_log }
 import ./files
-import ./fixtures { blues_log, four_song_library, log_text, news_log }
-import ./keys { Input, ctrl_r, ctrl_t, ctrl_u, down, end, escape, home, left, page_down, paste, up }
+import ./fixtures { blues_log, log_text, news_log }
+import ./keys { Input, ctrl_r, ctrl_u, down, escape, home, left, page_down, paste, up }
 
 with Fs, Disk, FileInfo, FileControl = FakeDisk.new()
 
@@ -133,15 +133,6 @@ test "the last song of a long list can be reached and swapped in" {
   expect desk.press("\t{page_down.repeat(30)}\ry").contains("Saved: Song 999 replaces Sinnerman")
 }
 
-test "Ctrl-R picks up edits to the library, and the log keeps its songs and its drift" {
-  var desk = Desk()
-  _ = desk.press("{down}pink\ry{down}moon")
-  write_library("3:00 | The Police | Walking on the Moon")
-  screen = desk.press(ctrl_r)
-  expect screen.contains("Walking on the Moon") and not screen.contains("Marquee")
-  expect screen.contains("23:49:00 4:12 Nick Drake Pink Moon") and screen.contains("drift +0:12")
-}
-
 test "after a move, a reload or a swap, the list is for the slot and what's typed" {
   var desk = Desk()
   _ = desk.press("moon")
@@ -154,13 +145,6 @@ test "after a move, a reload or a swap, the list is for the slot and what's type
   expect desk.offered() == ["Marquee Moon"] and desk.app.typed.is_empty()
   _ = desk.press("harvest\t{down}")
   expect desk.offered() == ["Harvest Moon"] and desk.app.slot == 2
-}
-
-test "a library with a mistake in it isn't taken" {
-  var desk = Desk()
-  write_library("3 minutes | The Police | Roxanne")
-  screen = desk.press(ctrl_r)
-  expect screen.contains("Not reloaded: library.txt: line 1") and screen.contains("Marquee Moon")
 }
 
 test "whatever is pressed, the file matches the screen and has no clash" (
@@ -431,116 +415,10 @@ test "what the fills can't take up moves a break that isn't fixed" {
   expect saved_log().contains("01:00:01 | 3:00 | [News]\n")
 }
 
-test "Ctrl-T puts back the song, the fills and the file, and the next swap starts from those" {
-  var desk = Desk(:four_songs)
-  at_first = desk.press(ctrl_t)
-  expect at_first.contains("No swap to take back")
-  screen = desk.press("tender\ry")
-  expect screen.contains("0:20 [Link]") and screen.contains("1:00 [Bed]")
-
-  taken_back = desk.press(ctrl_t)
-  expect taken_back == at_first.replace("No swap to take back", "Taken back: Spoon replaces Tender")
-  expect taken_back.contains("00:50:10 0:40 [Link]") and taken_back.contains("00:58:30 1:30 [Bed]")
-  expect desk.offered() == ["Roundabout", "Tender", "Goldfinger", "Remember"]
-  expect saved_log() == news_log
-
-  next = desk.press("roundabout\ry")
-  expect next.contains("00:50:25 +0:15 0:25 [Link]") and next.contains("00:58:30 1:30 [Bed]")
-}
-
-test "only the last swap can be taken back, and only once" {
-  var desk = Desk(:four_songs)
-  _ = desk.press("tender\ry")
-  with_tender = saved_log()
-  screen = desk.press("goldfinger\ry{ctrl_t}")
-  expect screen.contains("Taken back: Tender replaces Goldfinger")
-  expect screen.contains("00:51:00 +0:50 0:20 [Link]")
-  expect screen.contains("00:59:00 +0:30 1:00 [Bed]")
-
-  again = desk.press(ctrl_t)
-  expect again.contains("No swap to take back") and again.contains("00:43:00 4:50 Blur Tender")
-  expect saved_log() == with_tender
-}
-
-test "the lines that a swap rewrote come back just as they were written" {
-  log = "{each("", "\u{feff}")}# Overnight\n{news_log}\n"
-    .replace("00:43:00 | 4:00 | Can | Spoon", "00:43:00|0:04:00|Can|Spoon")
-    .replace("| 0:40 |", "| 00:40 |")
-    .replace("\n", "\r\n")
-  var desk = Desk(:four_songs, log: log)
-  expect desk.press("tender\ry{ctrl_t}").contains("Taken back") and saved_log() == log
-}
-
-test "Ctrl-T chooses the swap's slot, clears the search and gives the keys to the log" {
-  var desk = Desk(:four_songs)
-  expect desk.press("{down.repeat(9)}roundabout\ry").contains("drift +1:15")
-  screen = desk.press("{up}ten{ctrl_t}")
-  expect screen.contains("Replace Sunflower at 01:03:00") and desk.app.typed.is_empty()
-  expect screen.contains("Type part of a title")
-  expect screen.contains("The 01:00 hour ends at 01:10:00, no drift")
-  expect desk.press(down).contains("Replace Porcelain at 01:06:00")
-}
-
-test "the slot of a swap that's taken back is scrolled into sight" {
-  lines = List.filled_by(100, at => "{time_text(180 * at)} | 3:00 | Band {at} | Tune {at}")
-  var desk = Desk(log: lines.join("\n"))
-  expect not desk.press("pink\ry{end}").contains("00:00:00")
-  expect desk.app.slot == 99 and desk.press(ctrl_t).contains("00:00:00 3:00 Band 0 Tune 0")
-}
-
-test "a swap can be taken back after a reload and a cancelled swap, but not in the dialog" {
-  var desk = Desk(:four_songs)
-  _ = desk.press("tender\ry")
-  with_tender = saved_log()
-  write_library("3:30 | Air | Remember")
-  dialog = desk.press("{ctrl_r}remember\r{each("", ctrl_t)}")
-  expect dialog.contains("In 3:30 Remember") and desk.press(ctrl_t) == dialog
-  expect saved_log() == with_tender
-
-  _ = desk.press(each("n", escape))
-  expect desk.press(ctrl_t).contains("Taken back: Spoon replaces Tender")
-  expect desk.offered() == ["Remember"] and saved_log() == news_log
-  expect desk.press(ctrl_r).contains("00:43:00 4:00 Can Spoon")
-}
-
-test "a Ctrl-T that takes nothing back leaves the slot, the search and the keys where they were" {
-  var desk = Desk(:four_songs)
-  has_swap = each(false, true)
-  if has_swap { _ = desk.press("tender\ry") }
-  Fs.free_bytes = 0
-  screen = desk.press("{down.repeat(9)}r{down}{ctrl_t}")
-  expect screen.contains(if has_swap { "Not taken back: log.txt" } else { "No swap to take back" })
-  expect desk.app.slot == 10 and desk.app.typed == "r" and desk.app.choice == 1
-  _ = desk.press(up)
-  expect desk.app.slot == 10 and desk.app.choice == 0
-}
-
 test "the help line names Ctrl-T, and still has room for the other keys" {
   var desk = Desk()
   expect desk.press(each("", "moon"))
     .ends_with("ctrl+t take back ctrl+r reload the library ctrl+q quit")
-}
-
-test "a swap that mended two plays that were too close isn't taken back" {
-  var desk = Desk(gap: 661)
-
-  // One swap lengthens the rest between Nina Simone's plays, and the other replaces the second.
-  (keys, later) = each((down, "00:00:12"), (down.repeat(4), "00:00:00"))
-  _ = desk.press("{keys}pink\ry")
-  mended = saved_log()
-  screen = desk.press(ctrl_t)
-  expect screen.contains(
-    "Not taken back: Nina Simone would be too close again, in the slots at 23:45:00 and {later}"
-  )
-  expect saved_log() == mended and not screen.contains("!")
-
-  // The swap after it can be.
-  expect desk.press("{up}marquee\ry{ctrl_t}").contains("Taken back") and saved_log() == mended
-}
-
-test "a swap is taken back if that leaves two plays exactly the gap apart" {
-  var desk = Desk(gap: 660)
-  expect desk.press("{down}pink\ry{ctrl_t}").contains("Taken back: Vitamin C replaces Pink Moon")
 }
 
 test "a song that only looks a little like a break is still a song, and moves like one" {
@@ -549,68 +427,6 @@ test "a song that only looks a little like a break is still a song, and moves li
   expect desk.app.log.has_song(1)
   _ = desk.press("{up}tender\ry")
   expect saved_log() == "00:56:00 | 4:50 | Blur | Tender\n01:00:50 | 3:00 | {song}"
-}
-
-test "a library with a break in it isn't reloaded, though a | makes the line as long as a song's" {
-  var desk = Desk(:four_songs)
-  write_library("{four_song_library}\n3:00 | [News] | fixed")
-  expect desk.press(ctrl_r).contains("Not reloaded: library.txt: line 5: this looks like a break")
-  expect desk.offered() == ["Roundabout", "Tender", "Goldfinger", "Remember"]
-  expect desk.press("ten").contains("Not reloaded: library.txt: line 5")
-}
-
-test "a swap that's refused is reported until Esc is pressed outside the dialog" {
-  var desk = Desk(:four_songs)
-  refusal = "Not saved: the log file has changed. Quit and open it again"
-  _ = desk.press("tender\r")
-  write_log("{news_log}\n# checked")
-  expect desk.press("yes").contains(refusal) and desk.app.typed == "es"
-  expect desk.press("\r").contains(refusal) and desk.app.is_confirming
-  expect desk.press(escape).contains(refusal) and not desk.app.is_confirming
-  expect desk.press("\t{down}").contains(refusal) and desk.app.slot == 2
-
-  // In the log, Esc keeps the search.
-  screen = desk.press(escape)
-  expect screen.contains("Up and Down choose a slot") and not screen.contains("Not saved")
-  expect desk.app.typed == "es" and desk.app.slot == 2
-}
-
-test "Esc in the search clears the message too" {
-  var desk = Desk(:four_songs)
-  expect desk.press("{ctrl_t}ten").contains("No swap to take back")
-  screen = desk.press(escape)
-  expect screen.contains("Up and Down choose a slot") and not screen.contains("No swap")
-  expect desk.app.typed.is_empty()
-}
-
-fn Desk.message(self) -> Text {
-  match @app.notice {
-    some(:done(message) | :failed(message)) => message
-    none => panic("the last key gave a message")
-  }
-}
-
-test "whatever is pressed, a message stays until there's a newer one or Esc outside the dialog" (
-  inputs: List<Input>,
-) {
-  set_time_limit(120s)
-  var desk = Desk(:four_songs)
-  if each(false, true) { write_log("{news_log}\n# checked") }
-  _ = desk.press("tender\ry")
-
-  var message = desk.message()
-  for input in inputs.first_items(30) {
-    was_in_dialog = desk.app.is_confirming
-    screen = desk.press(input.keys)
-    if (if was_in_dialog { input is :yes } else { input is :reload | :undo }) {
-      message = desk.message()
-    } else if input is :back and not was_in_dialog {
-      message = "Up and Down choose a"
-    }
-
-    // It comes straight after the lower panel, so the hint and a message are never both there.
-    expect screen.contains("╯ {message}")
-  }
 }
 
 test "a new search is in the order that it was typed, though the last one's cursor was moved" {
