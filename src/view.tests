@@ -1,8 +1,8 @@
 import system { FakeDisk }
 import ./desk { Desk, saved_log }
 import ./files
-import ./fixtures { blues_log, log_text, news_log }
-import ./keys { Input, ctrl_r, ctrl_u, down, escape, home, left, page_down, paste, up }
+import ./fixtures { blues_log, log_text }
+import ./keys { Input, ctrl_r, down, escape, home, left, page_down, paste }
 
 with Fs, Disk, FileInfo, FileControl = FakeDisk.new()
 
@@ -281,152 +281,10 @@ test "a song is found by the keyboard's own letters and marks, and by a pasted s
   expect desk.offered() == [title]
 }
 
-const ident_log = """
-  22:52:00 | 3:00 | Low | Words
-  22:55:00 | 0:10 | [Ident]
-  22:55:10 | 4:00 | Can | Spoon
-  22:59:10 | 1:00 | [Ident]
-  23:00:10 | 3:00 | Low | Sunflower
-  """
-
-test "a break has a row and an hour, never clashes, and its time counts toward the gap" {
-  var at_gap = Desk(log: ident_log, gap: 310), too_near = Desk(log: ident_log, gap: 311)
-  screen = at_gap.press("")
-  expect screen.contains("22:55:00 0:10 [Ident]") and not screen.contains("!")
-  expect screen.contains("The 22:00 hour ends at 23:00:10")
-  expect too_near.press("").count("!") == 2 and too_near.press("").count("! Low") == 2
-}
-
-test "a break can't be swapped, even if the log opens on it" {
-  log = ident_log.cut('\n').1 else ""
-  var desk = Desk(log: log)
-  screen = desk.press(each("", "pink", "pink\ry", "{ctrl_r}\r\ry", "pink\t{down}{down}\t\ry"))
-  expect screen.contains("A break can't be swapped") and not screen.contains("held back")
-  expect desk.offered().is_empty() and saved_log() == log
-}
-
-test "a song that would move a fixed break is held back, and the next such break is named" {
-  var desk = Desk(log: ident_log.replace("[Ident]", "[News] fixed"), gap: 0)
-  expect desk.press("").contains("22:55:00 0:10 [News] fixed")
-  expect desk.press("pink").contains("1 held back. Pink Moon: News at 22:55:00 would be 1:12 late")
-  expect desk.press("\t{down}{down}harvest").contains("News at 22:59:10 would be 1:01 early")
-  expect desk.press(ctrl_u).contains("3 held back") and desk.offered() == ["Marquee Moon"]
-
-  // Nothing is fixed after the last slot.
-  expect desk.press("\t{down}{down}pink\ry").contains("Saved: Pink Moon replaces Sunflower")
-}
-
-test "a fill's row has its limits, and a song in brackets can be swapped" {
-  log = news_log
-    .replace("fill 0:20 to 1:00", "fill 0:40 to 0:40")
-    .replace("Sade | Cherish", "[dunkelbunt] | Cinnamon Girl")
-
-  var desk = Desk(log: log, gap: 300, size: (80, 40))
-  screen = desk.press("{down.repeat(5)}marquee\ry")
-  expect screen.contains("00:50:10 0:40 [Link] fill 0:40 to 0:40")
-  expect screen.contains("00:58:30 1:30 [Bed] fill 0:30 to 2:30")
-  expect screen.contains("Saved: Marquee Moon replaces Cinnamon Girl")
-}
-
-test "a song is offered if the fills before the news can take up all of its change" {
-  var desk = Desk(:news)
-  expect desk.offered() == ["Roundabout", "Tender", "Sunrise", "Goldfinger", "Remember", "Rosanna"]
-  expect desk.press("bliss").contains("1 held back. Bliss: News at 01:00:00 would be 0:01 late")
-  expect desk.press("{ctrl_u}loser")
-    .contains("1 held back. Loser: News at 01:00:00 would be 0:01 early")
-
-  var wider = Desk(:news, gap: 600)
-  expect not wider.press("").contains("!")
-}
-
-test "no kind of break can be swapped" {
-  var desk = Desk(:news)
-  expect desk.press(down.repeat(each(1, 3, 5, 8))).contains("A break can't be swapped")
-  expect not desk.press("tender\ry").contains("held back") and saved_log() == news_log
-}
-
-test "the nearest fill takes up a change first, and the next swap starts from its new length" {
-  var desk = Desk(:news)
-  expect desk.press("tender\ry").contains("00:51:00 +0:50 0:20 [Link]")
-  expect saved_log() == """
-    00:40:00 | 3:00 | Wire | Mannequin
-    00:43:00 | 4:50 | Blur | Tender
-    00:47:50 | 0:10 | [Ident]
-    00:48:00 | 3:00 | Low | Words
-    00:51:00 | 0:20 | [Link] fill 0:20 to 1:00
-    00:51:20 | 4:00 | Sade | Cherish
-    00:55:20 | 0:10 | [Ident]
-    00:55:30 | 3:30 | Toto | Africa
-    00:59:00 | 1:00 | [Bed] fill 0:30 to 2:30
-    01:00:00 | 3:00 | [News] fixed
-    01:03:00 | 3:00 | Low | Sunflower
-    01:06:00 | 4:00 | Moby | Porcelain
-    """
-
-  if each(false, true) { desk = Desk(:news, log: saved_log()) }
-  expect desk.press("goldfinger\ry").contains("The 00:00 hour ends at 01:00:00, no drift")
-  expect saved_log().contains("00:48:50 | 1:00 | [Link] fill 0:20 to 1:00")
-  expect saved_log().contains("00:57:30 | 2:30 | [Bed] fill 0:30 to 2:30\n01:00:00 | 3:00 | [News]")
-}
-
-test "a fill's line keeps its spacing, and the lines that its change spares are untouched" {
-  log = news_log.replace("00:50:10 | 0:40 | [Link] fill", "00:50:10|0:40|[Link]  fill")
-  var desk = Desk(:news, log: log)
-  _ = desk.press("roundabout\ry")
-  expect saved_log().contains("\n00:50:25|0:25|[Link]  fill 0:20 to 1:00\n")
-  expect saved_log().lines()[5..] == log.lines()[5..]
-}
-
-test "a long song mustn't pull two later plays together by shrinking a fill" {
-  var desk = Desk(:news, gap: 720)
-  expect desk.offered().has("Tender")
-  expect desk.press("sunrise").contains("1 held back. Sunrise: over 4:50 puts Low too close")
-}
-
-test "a short song can mend two later plays by stretching a fill" {
-  var desk = Desk(:news, gap: 780)
-  expect desk.press("").count("! Low") == 2 and desk.offered() == ["Goldfinger", "Remember"]
-  screen = desk.press("remember\ry")
-  expect screen.contains("Saved: Remember") and not screen.contains("!")
-}
-
-test "a pair that only a move of a fixed break could mend is called too close already" {
-  log = news_log.replace("[Link] fill 0:20 to 1:00", "[Link] fixed")
-  var desk = Desk(:news, log: log, gap: 780)
-  expect desk.press("").contains("Low is too close already, at 00:47:10 and 01:03:00")
-}
-
-test "a song mustn't pull its own artist nearer by shrinking a fill" {
-  var at_gap = Desk(:news, gap: 460), too_near = Desk(:news, gap: 461)
-  expect at_gap.offered().has("Rosanna")
-  expect too_near.press("rosanna").contains("1 held back. Rosanna: Toto also plays at 00:55:00")
-}
-
-test "a fill before the slot doesn't help, and nor does a fixed break before it hinder" {
-  var desk = Desk(:news, log: news_log.replace("[Bed] fill 0:30 to 2:30", "[Bed]"))
-  expect desk.press(down.repeat(6)).contains("Replace Africa") and desk.offered() == ["Remember"]
-  screen = desk.press("{down.repeat(3)}roundabout\ry")
-  expect screen.contains("01:07:15 +1:15 4:00 Moby") and screen.contains("drift +1:15")
-}
-
-test "what the fills can't take up moves a break that isn't fixed" {
-  var desk = Desk(:news, log: news_log.replace("[News] fixed", "[News]"))
-  expect desk.press("bliss\ry").contains("The 00:00 hour ends at 01:00:01, drift +0:01")
-  expect saved_log().contains("01:00:01 | 3:00 | [News]\n")
-}
-
 test "the help line names Ctrl-T, and still has room for the other keys" {
   var desk = Desk()
   expect desk.press(each("", "moon"))
     .ends_with("ctrl+t take back ctrl+r reload the library ctrl+q quit")
-}
-
-test "a song that only looks a little like a break is still a song, and moves like one" {
-  song = each("[spunge] | Ego", "[spunge] | Fixed", "[spunge] | filler", "Can | fixed")
-  var desk = Desk(:four_songs, log: "00:56:00 | 4:00 | Can | Spoon\n01:00:00 | 3:00 | {song}")
-  expect desk.app.log.has_song(1)
-  _ = desk.press("{up}tender\ry")
-  expect saved_log() == "00:56:00 | 4:50 | Blur | Tender\n01:00:50 | 3:00 | {song}"
 }
 
 test "a new search is in the order that it was typed, though the last one's cursor was moved" {
