@@ -1,5 +1,6 @@
-// The logs and libraries that the tests share.
+// The logs, libraries and small helpers that the tests share.
 import system { FakeDisk }
+import extra/tui
 import ./log { Entry, Log }
 import ./song { Song }
 import ./times { TimeOfDay }
@@ -89,4 +90,12 @@ pub fn disk() -> FakeDisk {
 
 pub fn log_of_songs(gap: Size, first_start: TimeOfDay, songs: [Song]) -> Log {
   Log(gap, first_start, songs.map(song => Entry.song(song)))
+}
+
+// Returns the last that a program showed on the full screen, given all that it wrote there.
+pub fn screen_from(output: [u8]) -> Text {
+  leave_full_screen = "\x1b[?1049l"
+  var pane = tui.Pane.new(80, 24, 0)
+  _ = pane.push(output.cut_bytes(leave_full_screen).0)
+  pane.frame(0).text()
 }

@@ -2,7 +2,6 @@
 import sockets { FakeSignals }
 import system { FakeDisk, FakeEnv, FakeLog, FakeStdin, FakeStdout }
 import unix { FakeTerminal }
-import extra/tui
 import ./fixtures
 import ./keys { ctrl_c, ctrl_q }
 
@@ -98,9 +97,7 @@ test "the gap that's given is the one in force, and a part of a second counts as
   Stdin.after(1s, ctrl_q)
   expect main() == 0
 
-  var pane = tui.Pane.new(80, 24, 0)
-  _ = pane.push(Stdout.out.cut_bytes("\x1b[?1049l").0)  // as far as leaving the full screen
-  screen = pane.frame(0).text()
+  screen = fixtures.screen_from(Stdout.out)
   expect screen.contains("with artists {shown} apart")
   expect screen.contains("! Nina Simone") == is_marked
 }

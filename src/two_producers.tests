@@ -1,14 +1,11 @@
 // Runs two copies of the real main on one simulated machine.
-import extra/tui
 import server/scenarios { HostProcess, becomes_true, read_file, start_command }
 import ./fixtures
 import ./keys { ctrl_t, down }
 import ./main
 
 fn shows(process: HostProcess, text: Str) -> Bool {
-  var pane = tui.Pane.new(80, 24, 0)
-  _ = pane.push(process.terminal_output().bytes)
-  pane.frame(0).text().contains(text)
+  fixtures.screen_from(process.terminal_output().bytes).contains(text)
 }
 
 test "when two producers swap at once, one is saved and the other is told" with scenarios {
