@@ -3,7 +3,7 @@ import sockets { FakeSignals }
 import system { FakeDisk, FakeEnv, FakeLog, FakeStdin, FakeStdout }
 import unix { FakeTerminal }
 import ./fixtures
-import ./keys { ctrl_c, ctrl_q }
+import ./keys { ctrl_c, ctrl_q, down }
 
 with Env = FakeEnv { vars: Map(), arguments: ["log.txt", "library.txt", "--gap", "10m"] },
   Fs, Disk, FileInfo, FileControl = fixtures.disk(),
@@ -25,6 +25,17 @@ test "Ctrl-C isn't a success" {
   run_as_written()
   Stdin.after(1s, ctrl_c)
   expect main() == 130
+}
+
+test "Ctrl-C in the dialog quits, and swaps nothing" {
+  run_as_written()
+  Fs.files["log.txt"] = copy fixtures.news_log.bytes
+  Fs.files["library.txt"] = copy fixtures.four_song_library.bytes
+  Env.arguments[3] = "5m"
+  Stdin.after(1s, "{down}tender\r")
+  Stdin.after(2s, ctrl_c)
+  expect main() == 130 and fixtures.screen_from(Stdout.out).contains("4:50  Tender, by Blur")
+  expect Fs.files["log.txt"] == fixtures.news_log
 }
 
 test "the terminal is put back after SIGTERM" {

@@ -42,6 +42,14 @@ test "a slot's own song isn't offered under another spelling" {
   expect desk.press("thrill").contains("No other song matches")
 }
 
+test "the slot's own song is offered at another length, and is whichever was last swapped in" {
+  var desk = Desk(:news, library: "4:00 | CAN | spoon\n3:30 | Can | Spoon")
+  screen = desk.press("")
+  expect desk.offered() == ["Spoon"] and screen.contains("3:30 -0:30 Can Spoon")
+  expect not screen.contains("held back")
+  expect desk.press("\r\ry").contains("4:00 +0:30 CAN spoon") and desk.offered() == ["spoon"]
+}
+
 test "plays are marked if their artists differ only in spaces and marks" {
   artists = [
     "AC/DC",

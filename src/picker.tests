@@ -94,6 +94,28 @@ test "the screen says why nothing is offered" {
     .contains("Nina Simone is too close already, at 23:45:00 and 00:00:00")
 }
 
+test "with two pairs that are too close, no slot is offered a song, and the other pair is named" {
+  log = """
+    00:00:00 | 3:00 | Low | Words
+    00:03:00 | 3:00 | Low | Sunflower
+    00:06:00 | 4:00 | Moby | Porcelain
+    00:10:00 | 3:00 | Can | Spoon
+    00:13:00 | 3:00 | Can | Vitamin C
+    """
+
+  var desk = Desk(:four_songs, log: log)
+  slot = each(0..5)
+  screen = desk.press(home + down.repeat(slot))
+  expect desk.app.slot == slot and screen.count("!") == 4 and desk.offered().is_empty()
+  if slot == 0 {
+    expect screen.contains("4 held back. Can is too close already, at 00:10:00 and 00:13:00")
+  }
+
+  if slot == 3 {
+    expect screen.contains("4 held back. Low is too close already, at 00:00:00 and 00:03:00")
+  }
+}
+
 test "the screen gives both times of a pair that's too close, though the artist's name is long" {
   log = """
     22:00:00 | 3:00 | Wire | Mannequin

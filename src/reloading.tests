@@ -15,6 +15,21 @@ test "Ctrl-R picks up edits to the library, and the log keeps its songs and its 
   expect screen.contains("23:49:00 4:12 Nick Drake Pink Moon") and screen.contains("drift +0:12")
 }
 
+test "Ctrl-R keeps the search, puts the choice back at the top, and counts the songs" {
+  var desk = Desk(:four_songs)
+  _ = desk.press("r{down}")
+  expect desk.app.chosen_song().title == "Roundabout"
+  expect desk.press(ctrl_r).contains("The library has 4 songs")
+  expect desk.app.typed == "r" and desk.app.choice == 0 and desk.offered()[0] == "Remember"
+
+  write_library("3:30 | Air | Remember")
+  expect desk.press(ctrl_r).contains("The library has 1 song ")
+
+  _ = Fs.files.swap_remove("library.txt")
+  expect desk.press(ctrl_r).contains("Not reloaded: library.txt: no such file or folder")
+  expect desk.offered() == ["Remember"]
+}
+
 test "a library with a mistake in it isn't taken" {
   var desk = Desk()
   write_library("3 minutes | The Police | Roxanne")

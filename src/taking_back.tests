@@ -47,6 +47,26 @@ test "the lines that a swap rewrote come back just as they were written" {
   expect desk.press("tender\ry{ctrl_t}").contains("Taken back") and saved_log() == log
 }
 
+test "a # after a title is part of it, so it goes with a swap and comes back with Ctrl-T" {
+  log = news_log.replace("Spoon", "Spoon # tell Dave")
+  var desk = Desk(:four_songs, log: log)
+  expect desk.press("tender\ry").contains("Saved: Tender replaces Spoon # tell Dave")
+  expect not saved_log().has('#')
+  _ = desk.press(ctrl_t)
+  expect saved_log() == log
+}
+
+test "a log that's opened again has no drift, and no swap to take back" {
+  var desk = Desk(:four_songs)
+  expect desk.press("{down.repeat(9)}tender\ry")
+    .contains("The 01:00 hour ends at 01:11:50, drift +1:50")
+
+  desk = Desk(:four_songs, log: saved_log())
+  expect desk.press(down.repeat(9)).contains("The 01:00 hour ends at 01:11:50, no drift")
+  expect desk.press(ctrl_t).contains("No swap to take back")
+  expect saved_log().contains("01:03:00 | 4:50 | Blur | Tender")
+}
+
 test "Ctrl-T chooses the swap's slot, clears the search and gives the keys to the log" {
   var desk = Desk(:four_songs)
   expect desk.press("{down.repeat(9)}roundabout\ry").contains("drift +1:15")

@@ -1,6 +1,6 @@
 // The log's panel, and the screen as a whole.
 import system { FakeDisk }
-import ./desk { Desk }
+import ./desk { Desk, saved_log }
 import ./files
 import ./keys { Input, down }
 
@@ -20,6 +20,17 @@ test "the screen shows the log, and the end of the selected slot's hour" {
   expect screen.contains("23:49:00 4:00 Can Vitamin C") and not screen.contains("!")
   expect screen.contains("The 23:00 hour ends at 00:00:00, no drift")
   expect desk.press(down.repeat(9)).contains("The 00:00 hour ends at 00:03:00, no drift")
+}
+
+test "a song may last over an hour, and its hour then ends that much later" {
+  var desk = Desk(
+    log: "22:30:00 | 1:00:00 | Orb | Blue Room\n23:30:00 | 3:00 | Low | Words",
+    library: "75:00 | Eno | Thursday Afternoon",
+    gap: 300,
+  )
+  expect desk.press("\r\ry").contains("The 22:00 hour ends at 23:45:00, drift +15:00")
+  expect saved_log()
+    == "22:30:00 | 1:15:00 | Eno | Thursday Afternoon\n23:45:00 | 3:00 | Low | Words"
 }
 
 test "plays that are already too close are marked" {
