@@ -9,6 +9,9 @@ import subprocess
 import termios
 
 DOWN = "\x1b[B"
+LEFT = "\x1b[D"
+CLEAR = "\x15"
+RELOAD = "\x12"
 REDRAW = "\x0c"
 TAKE_BACK = "\x14"
 QUIT = "\x11"
