@@ -8,7 +8,7 @@ import ./separation { fits, is_separated }
 import ./song { Song }
 import ./times { time_text }
 
-pub type Notice = done(Text) | failed(Text)
+pub type Message = done(Text) | failed(Text)
 
 // The slot of a swap that can be taken back, with the log and the file as they were before it.
 type LastSwap { slot: Size, log: Frozen<Log>, file: Frozen<LogFile> }
@@ -27,7 +27,7 @@ pub type App {
   // A position in `offers.songs`, or 0 if there are none.
   pub readonly choice: Size = 0,
   pub readonly is_confirming: Bool = false,
-  pub readonly notice: Notice? = none,
+  pub readonly message: Message? = none,
   last_swap: LastSwap? = none,
 }
   claim @slot < @log.slots.size
@@ -51,12 +51,12 @@ pub type App {
   }
 
   // A message stays until a newer one replaces it, or it's dismissed.
-  claim every method except [confirm_swap, take_back, reload_library, dismiss_notice] {
-    @notice == old @notice
+  claim every method except [confirm_swap, take_back, reload_library, dismiss_message] {
+    @message == old @message
   }
 
-  claim every method except [dismiss_notice] {
-    if old @notice is not none { @notice is not none }
+  claim every method except [dismiss_message] {
+    if old @message is not none { @message is not none }
   }
 
   // The gap stays the one that it was opened with.
@@ -134,7 +134,7 @@ fn App.show_offers(edit self, slot: Size, typed: Str) {
   @is_confirming = false
 }
 
-pub fn App.dismiss_notice(edit self) { @notice = none }
+pub fn App.dismiss_message(edit self) { @message = none }
 
 pub fn App.choose(edit self, choice: Size) {
   require choice < @offers.songs.size
@@ -163,7 +163,7 @@ pub fn App.reload_library(edit self) {
   }
 
   songs = files.read_library(@library_path) catch e {
-    @notice = :failed("Not reloaded: {e.message}")
+    @message = :failed("Not reloaded: {e.message}")
     return
   }
 
@@ -174,7 +174,7 @@ pub fn App.reload_library(edit self) {
   @log = Frozen.of(log)
   @choice = 0
   @is_confirming = false
-  @notice = :done("The library has {songs.size.with_noun("song", "songs")}")
+  @message = :done("The library has {songs.size.with_noun("song", "songs")}")
 }
 
 pub fn App.ask_to_swap(edit self) {
@@ -227,7 +227,7 @@ pub fn App.confirm_swap(edit self) {
   claim before LogFile.saved_with(_, saved) { is_retimed_from(saved, old self) }
 
   // The screen says that it's saved just if it is, and then shows the log that was saved.
-  claim (@notice is some(:done(_))) == (LogFile.saved_with returned _)
+  claim (@message is some(:done(_))) == (LogFile.saved_with returned _)
   claim every LogFile.saved_with(_, saved) returned file {
     identical(@log.value, saved) and identical(@file.value, file)
   }
@@ -249,7 +249,7 @@ pub fn App.confirm_swap(edit self) {
   swapped.swap(@slot, @offers.songs[@choice]) catch _ { panic("an offer fits") }
   file = @file.saved_with(swapped) catch e {
     if e is :unfinished(_, in_doubt) { @file = Frozen.of(in_doubt) }
-    @notice = :failed(match e {
+    @message = :failed(match e {
       :not_saved(reason) => "Not saved: {reason}"
       :unfinished(reason, _) =>
         "The file may have the swap, but saving didn't finish: {reason}. Make the same swap again"
@@ -258,14 +258,14 @@ pub fn App.confirm_swap(edit self) {
     return
   }
 
-  notice = "Saved: {swapped.song_in(@slot).title} replaces {@log.song_in(@slot).title}"
+  message = "Saved: {swapped.song_in(@slot).title} replaces {@log.song_in(@slot).title}"
   @offers = Offers(swapped, @slot, @library.matches(""))
   @last_swap = LastSwap { slot: @slot, log: @log, file: @file }
   @file = Frozen.of(file)
   @log = Frozen.of(swapped)
   @typed = ""
   @choice = 0
-  @notice = :done(notice)
+  @message = :done(message)
 }
 
 // As with a swap, the screen takes the old log only once the file has it.
@@ -285,8 +285,8 @@ pub fn App.take_back(edit self) {
 
   // The screen says "Taken back" just if that save succeeded. The log and its text are then as they
   // were before the swap, which can't be taken back again. Otherwise only the message changes.
-  claim (@notice is some(:done(_))) == (LogFile.restored_to returned _)
-  claim if @notice is some(:done(_)) {
+  claim (@message is some(:done(_))) == (LogFile.restored_to returned _)
+  claim if @message is some(:done(_)) {
     old @last_swap is some(last)
       and @log.is_same_as(last.log.value)
       and @file.text == last.file.text
@@ -303,10 +303,10 @@ pub fn App.take_back(edit self) {
   }
 
   // Whatever the old log was like, no artist is left too close.
-  claim if @notice is some(:done(_)) { is_separated(@log.value) }
+  claim if @message is some(:done(_)) { is_separated(@log.value) }
 
   last = @last_swap else {
-    @notice = :failed("No swap to take back")
+    @message = :failed("No swap to take back")
     return
   }
 
@@ -314,13 +314,14 @@ pub fn App.take_back(edit self) {
   restored.take_back(last.slot, last.log.value) catch pair {
     artist = last.log.song_in(pair.later).artist
     starts = [pair.earlier, pair.later].map(slot => time_text(@log.slots[slot].start)).join(" and ")
-    @notice = :failed("Not taken back: {artist} would be too close again, in the slots at {starts}")
+    @message =
+      :failed("Not taken back: {artist} would be too close again, in the slots at {starts}")
     return
   }
 
   file = @file.restored_to(last.file.value) catch e {
     if e is :unfinished(_, in_doubt) { @file = Frozen.of(in_doubt) }
-    @notice = :failed(match e {
+    @message = :failed(match e {
       :not_saved(reason) => "Not taken back: {reason}"
       :unfinished(reason, _) =>
         "The file may have the old song, but saving didn't finish: {reason}. Press Ctrl-T again"
@@ -329,7 +330,7 @@ pub fn App.take_back(edit self) {
     return
   }
 
-  notice =
+  message =
     "Taken back: {restored.song_in(last.slot).title} replaces {@log.song_in(last.slot).title}"
   @offers = Offers(restored, last.slot, @library.matches(""))
   @slot = last.slot
@@ -338,5 +339,5 @@ pub fn App.take_back(edit self) {
   @log = Frozen.of(restored)
   @typed = ""
   @choice = 0
-  @notice = :done(notice)
+  @message = :done(message)
 }

@@ -7,8 +7,8 @@ import ./keys { Input, ctrl_t, down, escape }
 with Fs, Disk, FileInfo, FileControl = FakeDisk.new()
 
 fn Desk.message(self) -> Text {
-  match @app.notice {
-    some(:done(message) | :failed(message)) => message
+  match @app.message {
+    some(:done(text) | :failed(text)) => text
     none => panic("the last key gave a message")
   }
 }

@@ -41,7 +41,7 @@ pub fn show(edit app: App) {
 
     if is_entered { app.ask_to_swap() }
     if ui.is_pressed(:escape, help: "back to the log") {
-      app.dismiss_notice()
+      app.dismiss_message()
       app.search_for("")
       ui.focus(view.log_name)
     }

@@ -26,7 +26,7 @@ pub fn show(edit app: App) {
   claim app.log.gap == (old app).log.gap
 
   // Only Esc dismisses a message.
-  claim before App.dismiss_notice(_) {
+  claim before App.dismiss_message(_) {
     last ui.is_pressed(key, _, _) returned true and key is :escape
   }
 
@@ -34,14 +34,14 @@ pub fn show(edit app: App) {
   picker.show(edit app)
   if not app.is_confirming and ui.is_pressed(:char('t'), mods: :ctrl, help: "take back") {
     app.take_back()
-    if app.notice is some(:done(_)) { ui.focus(log_name) }
+    if app.message is some(:done(_)) { ui.focus(log_name) }
   }
 
   if ui.is_pressed(:char('r'), mods: :ctrl, help: "reload the library") { app.reload_library() }
   if ui.is_pressed(:char('q'), mods: :ctrl, help: "quit") { ui.quit() }
-  match app.notice {
-    some(:done(message)) => ui.label(message, style: Style { color: :green })
-    some(:failed(message)) => ui.text(message, style: alarm)
+  match app.message {
+    some(:done(text)) => ui.label(text, style: Style { color: :green })
+    some(:failed(text)) => ui.text(text, style: alarm)
     none => ui.label(hint(), style: muted)
   }
 
@@ -66,7 +66,7 @@ fn log_panel(edit app: App) {
 
     if slot != app.slot { app.move_to(slot) }
     if ui.is_pressed(:enter, help: "choose a song") { ui.focus(picker.input_name) }
-    if ui.is_pressed(:escape) { app.dismiss_notice() }
+    if ui.is_pressed(:escape) { app.dismiss_message() }
     ui.on_event(event => start_search(edit app, event))
 
     hour = app.log.hour_of(app.slot)
