@@ -1,6 +1,6 @@
 // The state of the interface, and what the producer can do to it. This module knows nothing about
 // the screen.
-import ./files { LogFile }
+import ./files { LogFile, SaveFailure }
 import ./fills { shift_of }
 import ./log { Log }
 import ./search { Library, Offers }
@@ -9,6 +9,12 @@ import ./song { Song }
 import ./times { time_text }
 
 pub type Message = done(Text) | failed(Text)
+
+// The two changes that are saved, and the words that their messages use for each outcome.
+table Change | done: Str    | not_done: Str    | in_file: Str   | retry: Str {
+  swap       | "Saved"      | "Not saved"      | "the swap"     | "Make the same swap again"
+  take_back  | "Taken back" | "Not taken back" | "the old song" | "Press Ctrl-T again"
+}
 
 // The slot of a swap that can be taken back, with the log and the file as they were before it.
 type LastSwap { slot: Size, log: Frozen<Log>, file: Frozen<LogFile> }
@@ -46,12 +52,12 @@ pub type App {
   claim if @last_swap is some(last) { @log.is_one_swap_from(last.log.value, last.slot) }
 
   // Moving, searching, reloading and cancelling don't lose the chance to take it back.
-  claim every method except [confirm_swap, take_back] {
+  claim every pub method except [confirm_swap, take_back] {
     identical(@last_swap, old @last_swap) and identical(@file, old @file)
   }
 
   // A message stays until a newer one replaces it, or it's dismissed.
-  claim every method except [confirm_swap, take_back, reload_library, dismiss_message] {
+  claim every pub method except [confirm_swap, take_back, reload_library, dismiss_message] {
     @message == old @message
   }
 
@@ -60,18 +66,20 @@ pub type App {
   }
 
   // The gap stays the one that it was opened with.
-  claim every method { @log.gap == (old @log).gap }
+  claim every pub method { @log.gap == (old @log).gap }
 
   // Only a reload changes the library. Taking back a swap adds the old song to the log's own.
-  claim every method except [reload_library] {
+  claim every pub method except [reload_library] {
     identical(@library, old @library)
       and every id in @library.ids { @log.songs.at(id) == (old @log).songs.at(id) }
   }
 
-  claim every method except [reload_library, take_back] { identical(@log.songs, (old @log).songs) }
+  claim every pub method except [reload_library, take_back] {
+    identical(@log.songs, (old @log).songs)
+  }
 
   // Only a confirmed swap, or taking one back, changes a slot's song or its time.
-  claim every method except [confirm_swap, take_back] {
+  claim every pub method except [confirm_swap, take_back] {
     @log.slots == (old @log).slots and every at in 0..@log.slots.size {
       if @log.has_song(at) { @log.song_in(at) == (old @log).song_in(at) }
     }
@@ -108,13 +116,13 @@ pub fn App.move_to(edit self, slot: Size) {
   require slot < @log.slots.size
   claim @slot == slot and @typed == old @typed
 
-  @show_offers(slot, @typed)
+  @show_offers(@log, @library, slot, @typed)
 }
 
 pub fn App.search_for(edit self, typed: Str) {
   claim @slot == old @slot and @typed == typed
 
-  @show_offers(@slot, typed)
+  @show_offers(@log, @library, @slot, typed)
 }
 
 pub fn App.begin_search(edit self, typed: Str) {
@@ -124,10 +132,22 @@ pub fn App.begin_search(edit self, typed: Str) {
   @search_for(typed)
 }
 
-fn App.show_offers(edit self, slot: Size, typed: Str) {
-  require slot < @log.slots.size
+// Every change to what the list depends on goes through here. The list is made afresh, with the
+// choice at its top and no dialog.
+fn App.show_offers(
+  edit self,
+  take log: Frozen<Log>,
+  take library: Frozen<Library>,
+  slot: Size,
+  typed: Str,
+) {
+  require slot < log.slots.size
+  proved require library.is_loaded_in(log.value)
+  proved require if @last_swap is some(last) { log.is_one_swap_from(last.log.value, last.slot) }
 
-  @offers = Offers(@log.value, slot, @library.matches(typed))
+  @offers = Offers(log.value, slot, library.matches(typed))
+  @log = log
+  @library = library
   @slot = slot
   @typed = typed
   @choice = 0
@@ -169,11 +189,7 @@ pub fn App.reload_library(edit self) {
 
   var log = copy @log.value
   library = Library.load(edit log, songs)
-  @offers = Offers(log, @slot, library.matches(@typed))
-  @library = Frozen.of(library)
-  @log = Frozen.of(log)
-  @choice = 0
-  @is_confirming = false
+  @show_offers(Frozen.of(log), Frozen.of(library), @slot, @typed)
   @message = :done("The library has {songs.size.with_noun("song", "songs")}")
 }
 
@@ -248,24 +264,13 @@ pub fn App.confirm_swap(edit self) {
   var swapped = copy @log.value
   swapped.swap(@slot, @offers.songs[@choice]) catch _ { panic("an offer fits") }
   file = @file.saved_with(swapped) catch e {
-    if e is :unfinished(_, in_doubt) { @file = Frozen.of(in_doubt) }
-    @message = :failed(match e {
-      :not_saved(reason) => "Not saved: {reason}"
-      :unfinished(reason, _) =>
-        "The file may have the swap, but saving didn't finish: {reason}. Make the same swap again"
-    })
-
+    @report_failed_save(:swap, e)
     return
   }
 
-  message = "Saved: {swapped.song_in(@slot).title} replaces {@log.song_in(@slot).title}"
-  @offers = Offers(swapped, @slot, @library.matches(""))
-  @last_swap = LastSwap { slot: @slot, log: @log, file: @file }
-  @file = Frozen.of(file)
-  @log = Frozen.of(swapped)
-  @typed = ""
-  @choice = 0
-  @message = :done(message)
+  last = LastSwap { slot: @slot, log: @log, file: @file }
+  @show_saved(:swap, file, swapped, @slot)
+  @last_swap = last
 }
 
 // As with a swap, the screen takes the old log only once the file has it.
@@ -314,30 +319,42 @@ pub fn App.take_back(edit self) {
   restored.take_back(last.slot, last.log.value) catch pair {
     artist = last.log.song_in(pair.later).artist
     starts = [pair.earlier, pair.later].map(slot => time_text(@log.slots[slot].start)).join(" and ")
-    @message =
-      :failed("Not taken back: {artist} would be too close again, in the slots at {starts}")
+    @refuse(:take_back, "{artist} would be too close again, in the slots at {starts}")
     return
   }
 
   file = @file.restored_to(last.file.value) catch e {
-    if e is :unfinished(_, in_doubt) { @file = Frozen.of(in_doubt) }
-    @message = :failed(match e {
-      :not_saved(reason) => "Not taken back: {reason}"
-      :unfinished(reason, _) =>
-        "The file may have the old song, but saving didn't finish: {reason}. Press Ctrl-T again"
-    })
-
+    @report_failed_save(:take_back, e)
     return
   }
 
-  message =
-    "Taken back: {restored.song_in(last.slot).title} replaces {@log.song_in(last.slot).title}"
-  @offers = Offers(restored, last.slot, @library.matches(""))
-  @slot = last.slot
+  @show_saved(:take_back, file, restored, last.slot)
+}
+
+// Takes on a log that has just been saved with another song in this slot, and clears the search.
+// The swap before it can no longer be taken back.
+fn App.show_saved(edit self, change: Change, take file: LogFile, take log: Log, slot: Size) {
+  require @log.has_song(slot), log.has_song(slot)
+  proved require @library.is_loaded_in(log)
+
+  @message = :done("{change.done}: {log.song_in(slot).title} replaces {@log.song_in(slot).title}")
   @last_swap = none
   @file = Frozen.of(file)
-  @log = Frozen.of(restored)
-  @typed = ""
-  @choice = 0
-  @message = :done(message)
+  @show_offers(Frozen.of(log), @library, slot, "")
+}
+
+fn App.report_failed_save(edit self, change: Change, failure: SaveFailure) {
+  match failure {
+    :not_saved(reason) => @refuse(change, reason)
+    :unfinished(reason, file) => {
+      @file = Frozen.of(file)
+      @message = :failed(
+        "The file may have {change.in_file}, but saving didn't finish: {reason}. {change.retry}"
+      )
+    }
+  }
+}
+
+fn App.refuse(edit self, change: Change, reason: Str) {
+  @message = :failed("{change.not_done}: {reason}")
 }
