@@ -27,8 +27,6 @@ pub type App {
   pub readonly log: Frozen<Log>,
   pub readonly slot: Size = 0,
   pub readonly typed: Text = "",
-  // Tells a new search from the one before it, which may have had the same text.
-  pub readonly search_number: Int = 0,
   pub readonly offers: Offers,
   // A position in `offers.songs`, or 0 if there are none.
   pub readonly choice: Size = 0,
@@ -123,13 +121,6 @@ pub fn App.search_for(edit self, typed: Str) {
   claim @slot == old @slot and @typed == typed
 
   @show_offers(@log, @library, @slot, typed)
-}
-
-pub fn App.begin_search(edit self, typed: Str) {
-  claim @slot == old @slot and @typed == typed and @search_number != old @search_number
-
-  @search_number += 1
-  @search_for(typed)
 }
 
 // Every change to what the list depends on goes through here. The list is made afresh, with the

@@ -1,4 +1,5 @@
 // The lower half of the screen: what's been typed, and the songs that could go in the slot.
+import bytes
 import extra/term_ui as ui
 import extra/tui { Run, Style }
 import ./app { App }
@@ -22,12 +23,24 @@ const song_columns = [
   ui.TableColumn { title: "Title", width: :weighted(3) },
 ]
 
-pub fn show(edit app: App) {
+// A text input keeps its cursor until its text is changed for it, and a new search may have the
+// same text as the last. So each search has a number, which gives it an input of its own. This
+// keeps that number from one key to the next.
+pub fn with_search_number(children: fn(edit Int)) {
+  ui.with_state("search number", "", 0, bytes.try_decode<Int>, bytes.encode_to<Int>, children)
+}
+
+pub fn begin_search(edit app: App, edit search_number: Int, typed: Str) {
+  claim app.slot == (old app).slot and app.typed == typed and search_number != old search_number
+
+  search_number += 1
+  app.search_for(typed)
+}
+
+pub fn show(edit app: App, search_number: Int) {
   ui.panel(heading(app.log.value, app.slot), () => {
     var typed = copy app.typed, is_entered = false
-
-    // Each search has an input of its own, so it can't start with the last one's cursor.
-    ui.component("{app.search_number}", () => {
+    ui.component("{search_number}", () => {
       is_entered =
         ui.text_input(input_name, edit typed, placeholder: "Type part of a title or an artist")
     })

@@ -30,8 +30,11 @@ pub fn show(edit app: App) {
     last ui.is_pressed(key, _, _) returned true and key is :escape
   }
 
-  log_panel(edit app)
-  picker.show(edit app)
+  picker.with_search_number((edit search_number) => {
+    log_panel(edit app, edit search_number)
+    picker.show(edit app, search_number)
+  })
+
   if not app.is_confirming and ui.is_pressed(:char('t'), mods: :ctrl, help: "take back") {
     app.take_back()
     if app.message is some(:done(_)) { ui.focus(log_name) }
@@ -58,7 +61,7 @@ fn hint() -> Str {
   }
 }
 
-fn log_panel(edit app: App) {
+fn log_panel(edit app: App, edit search_number: Int) {
   ui.panel("Log, with artists {length_text(app.log.gap)} apart", () => {
     slot = ui.table_list(log_name, slot_columns, app.log.slots.size, app.slot, (at, column) => {
       slot_cell(app.log.value, at, column)
@@ -67,7 +70,7 @@ fn log_panel(edit app: App) {
     if slot != app.slot { app.move_to(slot) }
     if ui.is_pressed(:enter, help: "choose a song") { ui.focus(picker.input_name) }
     if ui.is_pressed(:escape) { app.dismiss_message() }
-    ui.on_event(event => start_search(edit app, event))
+    ui.on_event(event => start_search(edit app, edit search_number, event))
 
     hour = app.log.hour_of(app.slot)
     ui.label(hour_text(hour), style: if hour.drift == 0 { muted } else { moved })
@@ -75,10 +78,10 @@ fn log_panel(edit app: App) {
 }
 
 // Typing in the log begins a new search.
-fn start_search(edit app: App, event: tui.Event) -> Bool {
+fn start_search(edit app: App, edit search_number: Int, event: tui.Event) -> Bool {
   match event {
-    :key(:char(letter), :plain) => app.begin_search("{letter}")
-    :paste(text) => app.begin_search(text.words().list().join(" "))
+    :key(:char(letter), :plain) => picker.begin_search(edit app, edit search_number, "{letter}")
+    :paste(text) => picker.begin_search(edit app, edit search_number, text.words().list().join(" "))
     else => return false
   }
 
