@@ -82,7 +82,7 @@ spec fn are_too_close(log: Log, earlier: Size, later: Size) -> Bool {
     and rest_between(log, earlier, later) < log.gap
 }
 
-// Two slots that have the same artist.
+// Two slots that have songs, by any artists.
 pub data Pair { earlier: Size, later: Size }
 
 pub type Refusal =
@@ -142,26 +142,42 @@ spec fn is_next_fixed(log: Log, at: Size, slot: Size) -> Bool {
 
 const no_limit = Int.max_value()
 
-// A range of lengths, ends included.
+// A range of lengths, ends included. Every song lasts at least a second, so a range whose `longest`
+// is 0 or less has none.
 data Lengths { shortest: Int = 1, longest: Int = no_limit }
+
+const any_length = Lengths {}
+const no_length = Lengths { longest: 0 }
 
 fn Lengths.overlaps(self, other: Lengths) -> Bool {
   max(@shortest, other.shortest) <= min(@longest, other.longest)
 }
 
+// Two plays by one artist, and the lengths in the slot that would leave them the gap apart.
+data Need { pair: Pair, lengths: Lengths }
+
+// The length in the slot that would leave these two plays exactly the gap apart.
+data Limit { pair: Pair, length: Int }
+
+// A fixed break, and the slack of the fills between the slot and it.
+data FixedBreak { slot: Size, slack: Slack }
+
+// Another slot, whose artist can have no song longer than `longest` in this one.
+data NearPlay { slot: Size, longest: Int }
+
 // What the rest of the log asks of the song in one slot.
 pub type Opening {
   // The length of the song that's there now.
   length: Length,
+  // A pair that no song here could leave the gap apart, without moving a fixed break.
   clash: Pair?,
-  // The next fixed break, and the slack of the fills before it.
-  next_fixed: (Size, Slack)?,
-  // The artists that could play within the gap of the slot. Each has the slot that allows it the
-  // least time here, and that length.
-  nearby: Map<Text, (Size, Int)>,
-  // The pair that needs the longest song, and the one that needs the shortest, with those lengths.
-  floor: (Pair, Int)?,
-  ceiling: (Pair, Int)?,
+  next_fixed: FixedBreak?,
+  // By their keys, the artists that could play within the gap of the slot, each with the play that
+  // allows it the least time here.
+  nearby: Map<Text, NearPlay>,
+  // The pair that needs the longest song, and the one that needs the shortest.
+  floor: Limit?,
+  ceiling: Limit?,
 }
 
 pub fn Opening.new(log: Log, at: Size) -> Opening {
@@ -172,17 +188,21 @@ pub fn Opening.new(log: Log, at: Size) -> Opening {
   }
 
   slack = slack_after(log, at)
-  fixed = next_fixed(log, at).map(slot => (slot, slack[slot]))
+  fixed = next_fixed(log, at).map(slot => FixedBreak { slot, slack: slack[slot] })
   on_time = lengths_on_time(log.slots[at].length, fixed)
   pairs = repeats(log, at)
-  needs = pairs.map(pair => (pair, lengths_for(log, at, slack, pair)))
+  needs = pairs.map(pair => Need { pair, lengths: lengths_for(log, at, slack, pair) })
   opening = Opening {
     length: log.slots[at].length,
-    clash: needs.first_where(need => not need.1.overlaps(on_time)).map(need => need.0),
+    clash: needs.first_where(need => not need.lengths.overlaps(on_time)).map(need => need.pair),
     next_fixed: fixed,
     nearby: nearby_artists(log, at, slack),
-    floor: needs.max_by(need => need.1.shortest).map(need => (need.0, need.1.shortest)),
-    ceiling: needs.min_by(need => need.1.longest).map(need => (need.0, need.1.longest)),
+    floor: needs
+      .max_by(need => need.lengths.shortest)
+      .map(need => Limit { pair: need.pair, length: need.lengths.shortest }),
+    ceiling: needs
+      .min_by(need => need.lengths.longest)
+      .map(need => Limit { pair: need.pair, length: need.lengths.longest }),
   }
 
   prove every length: Int {
@@ -194,14 +214,15 @@ pub fn Opening.new(log: Log, at: Size) -> Opening {
   }
 
   prove every need in needs {
-    is_repeat(log, at, need.0.earlier, need.0.later) and allows_just(log, at, need.0, need.1)
+    is_repeat(log, at, need.pair.earlier, need.pair.later)
+      and allows_just(log, at, need.pair, need.lengths)
   }
 
   prove every song: Song {
     if opening.refusal(song) is some(reason) { is_true_reason(reason, log, at, song) }
   } by {
-    if fixed is some((slot, _)) {
-      fills.slack_gives_shift(log, at, slack, song.length - log.slots[at].length, slot)
+    if fixed is some(next) {
+      fills.slack_gives_shift(log, at, slack, song.length - log.slots[at].length, next.slot)
     }
 
     if opening.clash is some(pair) { prove is_true_reason(:clash_elsewhere(pair), log, at, song) }
@@ -220,7 +241,7 @@ pub fn Opening.new(log: Log, at: Size) -> Opening {
     prove every index in 0..pairs.size {
       rest_after(log, at, song.length, pairs[index].earlier, pairs[index].later) >= log.gap
     } by {
-      prove needs[index].1.shortest <= song.length <= needs[index].1.longest
+      prove needs[index].lengths.shortest <= song.length <= needs[index].lengths.longest
     }
 
     only_nearest_plays_count(log, at, pairs, song)
@@ -233,20 +254,23 @@ pub fn Opening.new(log: Log, at: Size) -> Opening {
 pub fn Opening.refusal(self, song: Song) -> Refusal? {
   if @clash is some(pair) { return :clash_elsewhere(pair) }
 
-  if @next_fixed is some((slot, slack)) {
-    shift = slack.left_of(Int(song.length) - @length)
-    if shift != 0 { return :moves_fixed(slot, shift) }
+  if @next_fixed is some(fixed) {
+    shift = fixed.slack.left_of(Int(song.length) - @length)
+    if shift != 0 { return :moves_fixed(fixed.slot, shift) }
   }
 
-  if @nearby.get(song.artist_key) is some((slot, longest)) and song.length > longest {
-    return :artist_nearby(slot)
+  if @nearby.get(song.artist_key) is some(near) and song.length > near.longest {
+    return :artist_nearby(near.slot)
   }
 
-  if @floor is some((pair, shortest)) and song.length < shortest {
-    return :too_short(pair, shortest)
+  if @floor is some(limit) and song.length < limit.length {
+    return :too_short(limit.pair, limit.length)
   }
 
-  if @ceiling is some((pair, longest)) and song.length > longest { return :too_long(pair, longest) }
+  if @ceiling is some(limit) and song.length > limit.length {
+    return :too_long(limit.pair, limit.length)
+  }
+
   none
 }
 
@@ -264,9 +288,13 @@ fn next_fixed(log: Log, at: Size) -> Size? {
 }
 
 // Returns the lengths that the fills before the next fixed break can make up for.
-fn lengths_on_time(length: Length, fixed: (Size, Slack)?) -> Lengths {
-  (_, slack) = fixed else return Lengths {}
+fn lengths_on_time(length: Length, fixed: FixedBreak?) -> Lengths {
+  slack = fixed?.slack else return any_length
   Lengths { shortest: max(length - slack.grow, 1), longest: length + slack.shrink }
+}
+
+fn Pair.of(one: Size, other: Size) -> Pair {
+  Pair { earlier: min(one, other), later: max(one, other) }
 }
 
 fn Pair.spans(self, at: Size) -> Bool { @earlier < at < @later }
@@ -341,10 +369,10 @@ fn lengths_for(log: Log, at: Size, slack: [Slack], pair: Pair) -> Lengths {
   // Any other pair's rest changes only with the fills inside it, which come after the nearer ones.
   if missing > 0 {
     can_mend = missing <= second.grow - first.grow
-    Lengths { longest: if can_mend { length - missing - first.grow } else { 0 } }
+    if can_mend { Lengths { longest: length - missing - first.grow } } else { no_length }
   } else {
     can_break = -missing < second.shrink - first.shrink
-    Lengths { longest: if can_break { length - missing + first.shrink } else { no_limit } }
+    if can_break { Lengths { longest: length - missing + first.shrink } } else { any_length }
   }
 }
 
@@ -400,42 +428,41 @@ spec fn would_be_near(log: Log, at: Size, length: Int, other: Size) -> Bool {
     and rest_after(log, at, length, min(at, other), max(at, other)) < log.gap
 }
 
-spec fn names_near_plays(log: Log, at: Size, nearby: Map<Text, (Size, Int)>) -> Bool {
+spec fn names_near_plays(log: Log, at: Size, nearby: Map<Text, NearPlay>) -> Bool {
   every key, near in nearby {
-    log.has_song(near.0) and log.song_in(near.0).artist_key == key and every length: Length {
-      if length > near.1 { would_be_near(log, at, length, near.0) }
+    log.has_song(near.slot) and log.song_in(near.slot).artist_key == key and every length: Length {
+      if length > near.longest { would_be_near(log, at, length, near.slot) }
     }
   }
 }
 
-spec fn covers_near_plays(log: Log, at: Size, nearby: Map<Text, (Size, Int)>, end: Size) -> Bool {
+spec fn covers_near_plays(log: Log, at: Size, nearby: Map<Text, NearPlay>, end: Size) -> Bool {
   every other in 0..end {
     every length: Length {
       if would_be_near(log, at, length, other) {
-        nearby.get(log.song_in(other).artist_key) is some(near) and length > near.1
+        nearby.get(log.song_in(other).artist_key) is some(near) and length > near.longest
       }
     }
   }
 }
 
-fn nearby_artists(log: Log, at: Size, slack: [Slack]) -> Map<Text, (Size, Int)> {
+fn nearby_artists(log: Log, at: Size, slack: [Slack]) -> Map<Text, NearPlay> {
   proved require is_slack_after(log, at, slack), log.has_song(at)
   claim names_near_plays(log, at, result)
   claim covers_near_plays(log, at, result, log.slots.size)
 
-  var nearby = Map<Text, (Size, Int)>()
+  var nearby = Map<Text, NearPlay>()
   for other in 0..log.slots.size {
     invariant names_near_plays(log, at, nearby)
     invariant covers_near_plays(log, at, nearby, other)
 
     if other == at or not log.has_song(other) { continue }
-    longest =
-      lengths_for(log, at, slack, Pair { earlier: min(at, other), later: max(at, other) }).longest
+    longest = lengths_for(log, at, slack, Pair.of(at, other)).longest
     if longest == no_limit { continue }
 
     artist = log.song_in(other).artist_key
-    if nearby.get(artist) is some((_, known)) and known < longest { continue }
-    nearby[artist] = (other, longest)
+    if nearby.get(artist) is some(known) and known.longest < longest { continue }
+    nearby[artist] = NearPlay { slot: other, longest }
   }
 
   nearby
@@ -443,9 +470,7 @@ fn nearby_artists(log: Log, at: Size, slack: [Slack]) -> Map<Text, (Size, Int)> 
 
 // Returns true if the other slot has a song that plays within the gap of this one.
 fn is_near(log: Log, at: Size, other: Size) -> Bool {
-  other != at
-    and log.has_song(other)
-    and shortfall(log, Pair { earlier: min(at, other), later: max(at, other) }) > 0
+  other != at and log.has_song(other) and shortfall(log, Pair.of(at, other)) > 0
 }
 
 // Returns true if this slot's artist also plays within the gap of it, as a log may when it's
