@@ -3,8 +3,9 @@
 import ./files { LogFile, SaveFailure }
 import ./fills { shift_of }
 import ./log { Log }
+import ./refusals { fits }
 import ./search { Library, Offers }
-import ./separation { fits, is_separated }
+import ./separation { is_separated }
 import ./song { Song }
 import ./times { time_text }
 

@@ -2,7 +2,8 @@
 import idmap { Id, IdMap }
 import ./breaks { Break }
 import ./fills { length_after, shift_of, slack_after, slack_of }
-import ./separation { Opening, fits, is_separated }
+import ./refusals { fits }
+import ./separation { Opening, is_separated }
 import ./song { Song }
 import ./times { Length, TimeOfDay }
 

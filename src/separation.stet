@@ -6,7 +6,9 @@
 // and so does the next fixed break. That lets one pass over the log answer for every song in the
 // library.
 import ./fills { Slack, is_slack_after, shift_of, slack_after }
+import ./fixed_breaks { moves_fixed_break, next_fixed, only_next_fixed_counts }
 import ./log { Log }
+import ./refusals { Refusal, fits, is_true_reason, true_reason_bars }
 import ./song { Song }
 import ./times { Length }
 
@@ -36,21 +38,6 @@ pub spec fn keeps_gap(log: Log, at: Size, song: Song) -> Bool {
   }
 }
 
-spec fn moves_fixed_break(log: Log, at: Size, length: Int) -> Bool {
-  require at < log.slots.size
-
-  any other in 0..log.slots.size {
-    log.slots[other].content is :break(pause)
-      and pause.timing is :fixed
-      and shift_of(log, at, length - log.slots[at].length, other) != 0
-  }
-}
-
-// All that a swap asks of a song.
-pub spec fn fits(log: Log, at: Size, song: Song) -> Bool {
-  log.has_song(at) and keeps_gap(log, at, song) and not moves_fixed_break(log, at, song.length)
-}
-
 // A break has no artist.
 spec fn have_one_artist(log: Log, first: Size, second: Size) -> Bool {
   log.has_song(first)
@@ -66,7 +53,7 @@ spec fn rest_between(log: Log, earlier: Size, later: Size) -> Int {
 }
 
 // The same, once slot `at` has a song of this length. A slot's end moves with the next one's start.
-spec fn rest_after(log: Log, at: Size, length: Int, earlier: Size, later: Size) -> Int {
+pub spec fn rest_after(log: Log, at: Size, length: Int, earlier: Size, later: Size) -> Int {
   require at < log.slots.size, earlier < later < log.slots.size
 
   change = length - log.slots[at].length
@@ -76,7 +63,7 @@ spec fn rest_after(log: Log, at: Size, length: Int, earlier: Size, later: Size) 
 }
 
 // These two slots break the rule.
-spec fn are_too_close(log: Log, earlier: Size, later: Size) -> Bool {
+pub spec fn are_too_close(log: Log, earlier: Size, later: Size) -> Bool {
   earlier < later < log.slots.size
     and have_one_artist(log, earlier, later)
     and rest_between(log, earlier, later) < log.gap
@@ -84,61 +71,6 @@ spec fn are_too_close(log: Log, earlier: Size, later: Size) -> Bool {
 
 // Two slots that have songs, by any artists.
 pub data Pair { earlier: Size, later: Size }
-
-pub type Refusal =
-  // This pair is too close already, and no song could mend that without moving a fixed break.
-  | clash_elsewhere(Pair)
-  // The next fixed break would start this much later, or earlier if it's negative.
-  | moves_fixed(slot: Size, shift: Int)
-  // The song's artist also has this slot, which would be too near.
-  | artist_nearby(slot: Size)
-  // The song would leave this pair too close, as would any that's shorter than `shortest`.
-  | too_short(Pair, shortest: Int)
-  // The same, for any song that's longer than `longest`.
-  | too_long(Pair, longest: Int)
-
-// What the reason tells the producer is so, for this song in this slot.
-pub spec fn is_true_reason(reason: Refusal, log: Log, at: Size, song: Song) -> Bool {
-  require log.has_song(at)
-
-  match reason {
-    :clash_elsewhere(pair) => is_repeat(log, at, pair.earlier, pair.later)
-      and are_too_close(log, pair.earlier, pair.later)
-      and every length: Size {
-        length == 0
-          or rest_after(log, at, length, pair.earlier, pair.later) < log.gap
-          or moves_fixed_break(log, at, length)
-      }
-    :moves_fixed(slot, shift) => is_next_fixed(log, at, slot)
-      and shift == shift_of(log, at, song.length - log.slots[at].length, slot)
-      and shift != 0
-    :artist_nearby(slot) => log.has_song(slot)
-      and slot != at
-      and log.song_in(slot).artist_key == song.artist_key
-      and rest_after(log, at, song.length, min(slot, at), max(slot, at)) < log.gap
-    :too_short(pair, shortest) => song.length < shortest
-      and pair.earlier < at < pair.later
-      and is_limit(log, at, pair, shortest, song)
-    :too_long(pair, longest) =>
-      0 < longest < song.length and at < pair.earlier and is_limit(log, at, pair, longest, song)
-  }
-}
-
-// The song leaves the pair too close, and one of length `limit` would leave it exactly the gap
-// apart.
-spec fn is_limit(log: Log, at: Size, pair: Pair, limit: Int, song: Song) -> Bool {
-  require at < log.slots.size
-
-  is_repeat(log, at, pair.earlier, pair.later)
-    and rest_after(log, at, song.length, pair.earlier, pair.later) < log.gap
-    and rest_after(log, at, limit, pair.earlier, pair.later) == log.gap
-}
-
-spec fn is_next_fixed(log: Log, at: Size, slot: Size) -> Bool {
-  at < slot < log.slots.size
-    and log.slots[slot].is_fixed()
-    and every between in at + 1..slot { not log.slots[between].is_fixed() }
-}
 
 const no_limit = Int.max_value()
 
@@ -274,19 +206,6 @@ pub fn Opening.refusal(self, song: Song) -> Refusal? {
   none
 }
 
-fn next_fixed(log: Log, at: Size) -> Size? {
-  claim match result {
-    some(slot) => is_next_fixed(log, at, slot)
-    none => every later in at + 1..log.slots.size { not log.slots[later].is_fixed() }
-  }
-
-  for later in at + 1..log.slots.size {
-    if log.slots[later].is_fixed() { return later }
-  }
-
-  none
-}
-
 // Returns the lengths that the fills before the next fixed break can make up for.
 fn lengths_on_time(length: Length, fixed: FixedBreak?) -> Lengths {
   slack = fixed?.slack else return any_length
@@ -376,7 +295,7 @@ fn lengths_for(log: Log, at: Size, slack: [Slack], pair: Pair) -> Lengths {
   }
 }
 
-spec fn is_repeat(log: Log, at: Size, earlier: Int, later: Int) -> Bool {
+pub spec fn is_repeat(log: Log, at: Size, earlier: Int, later: Int) -> Bool {
   0 <= earlier < later < log.slots.size
     and earlier != at
     and later != at
@@ -505,28 +424,6 @@ pub fn first_clash(log: Log) -> Pair? {
   repeats(log, log.slots.size).first_where(pair => shortfall(log, pair) > 0)
 }
 
-// A song that leaves the next fixed break where it is moves no later one.
-proof fn only_next_fixed_counts(log: Log, at: Size, slack: [Slack], next: Size?, length: Int) {
-  require is_slack_after(log, at, slack)
-  require match next {
-    some(slot) => is_next_fixed(log, at, slot)
-    none => every later in at + 1..log.slots.size { not log.slots[later].is_fixed() }
-  }
-
-  require log.has_song(at)
-  claim moves_fixed_break(log, at, length)
-    == (next is some(slot)
-      and not (-slack[slot].grow <= length - log.slots[at].length <= slack[slot].shrink))
-
-  change = length - log.slots[at].length
-  if next is some(slot) {
-    fills.slack_gives_shift(log, at, slack, change, slot)
-    if shift_of(log, at, change, slot) == 0 {
-      prove every later in slot..log.slots.size { shift_of(log, at, change, later) == 0 }
-    }
-  }
-}
-
 // If each play keeps the gap from the same artist's one before it, it keeps it from the rest.
 proof fn only_nearest_plays_count(log: Log, at: Size, pairs: [Pair], song: Song) {
   require log.has_song(at), covers_repeats(log, at, pairs, log.slots.size)
@@ -555,10 +452,4 @@ proof fn only_nearest_plays_count(log: Log, at: Size, pairs: [Pair], song: Song)
       fills.ends_in_order(log, at, change, earlier, pair.earlier)
     }
   }
-}
-
-// A song that there's a true reason against doesn't fit.
-proof fn true_reason_bars(log: Log, at: Size, song: Song, reason: Refusal) {
-  require log.has_song(at), is_true_reason(reason, log, at, song)
-  claim not fits(log, at, song)
 }
