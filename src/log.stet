@@ -2,8 +2,9 @@
 import idmap { Id, IdMap }
 import ./breaks { Break }
 import ./fills { length_after, shift_of, slack_after, slack_of }
+import ./opening { Opening }
 import ./refusals { fits }
-import ./separation { Opening, is_separated }
+import ./separation { is_separated }
 import ./song { Song }
 import ./times { Length, TimeOfDay }
 

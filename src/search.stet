@@ -3,8 +3,8 @@ import idmap { Id }
 import unicode
 import extra/fuzzy
 import ./log { Log }
+import ./opening { Opening }
 import ./refusals { Refusal, fits, is_true_reason }
-import ./separation { Opening }
 import ./song { Song, plain_spelling }
 
 pub type Library { pub readonly ids: List<Id<Song>>, names: List<Text> }

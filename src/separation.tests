@@ -2,6 +2,8 @@ import random
 import ./breaks { Break }
 import ./fixtures { log_of_songs }
 import ./log { Entry }
+import ./opening { Opening }
+import ./refusals { Refusal }
 import ./search
 import ./spellings { names, respelled }
 import ./times
