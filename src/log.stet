@@ -1,6 +1,7 @@
 // The day's log: its slots, their airtimes, and the swap that moves them.
 import idmap { Id, IdMap }
 import ./breaks { Break }
+import ./clashes
 import ./fills { length_after, shift_of, slack_after, slack_of }
 import ./opening { Opening }
 import ./refusals { fits }
@@ -266,7 +267,7 @@ pub fn Log.take_back(edit self, at: Size, earlier: Log) {
     if (old @songs).has(id) { @songs.has(id) and @songs.at(id) == (old @songs).at(id) }
   }
 
-  if separation.first_clash(earlier) is some(pair) { fail pair }
+  if clashes.first_clash(earlier) is some(pair) { fail pair }
 
   // A reload may have dropped the old song, so it gets a new id.
   id = @songs.add(earlier.song_in(at))

@@ -8,13 +8,12 @@
 // The terms and lemmas that only this module's proofs use are in opening_proofs.stet.
 part opening_proofs
 
+import ./clashes { covers_repeats, repeats, shortfall }
 import ./fills { Slack, is_slack_after, slack_after }
 import ./fixed_breaks { moves_fixed_break, next_fixed, only_next_fixed_counts }
 import ./log { Log }
 import ./refusals { Refusal, fits, is_true_reason, true_reason_bars }
-import ./separation {
-  Pair, covers_repeats, is_repeat, keeps_gap, repeats, rest_after, rest_between, shortfall,
-}
+import ./separation { Pair, is_repeat, keeps_gap, rest_after, rest_between }
 import ./song { Song }
 import ./times { Length }
 

@@ -1,5 +1,6 @@
 import random
 import ./breaks { Break }
+import ./clashes { has_clash }
 import ./fixtures { log_of_songs }
 import ./log { Entry }
 import ./opening { Opening }

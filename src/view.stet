@@ -2,9 +2,9 @@
 import extra/term_ui as ui
 import extra/tui { Style }
 import ./app { App }
+import ./clashes
 import ./log { Hour, Log }
 import ./picker
-import ./separation
 import ./times { change_text, length_text, time_text }
 
 pub const log_name = "log"
@@ -97,7 +97,7 @@ fn slot_cell(log: Log, at: Size, column: Size) {
   claim before ui.label(text, _, _, _, _) {
     name = artist_or_break(log, at)
     if column == 3 {
-      text == if separation.has_clash(log, at) { "! {name}" } else { name }
+      text == if clashes.has_clash(log, at) { "! {name}" } else { name }
     }
   }
 
@@ -107,7 +107,7 @@ fn slot_cell(log: Log, at: Size, column: Size) {
     0 => ui.label(time_text(slot.start))
     1 => ui.label(if shift == 0 { "" } else { change_text(shift) }, style: moved, align: :right)
     2 => ui.label(length_text(slot.length), align: :right)
-    3 if separation.has_clash(log, at) => ui.label("! {artist_or_break(log, at)}", style: alarm)
+    3 if clashes.has_clash(log, at) => ui.label("! {artist_or_break(log, at)}", style: alarm)
     3 => ui.label(artist_or_break(log, at))
     else => ui.label(title_or_timing(log, at))
   }

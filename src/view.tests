@@ -10,7 +10,7 @@ fn expect_file_matches(shown: Log) {
   (_, saved) = files.open_log("log.txt", 600)
   expect saved.slots.map(slot => slot.start) == shown.slots.map(slot => slot.start)
   for at in 0..5 {
-    expect saved.song_in(at) == shown.song_in(at) and not separation.has_clash(saved, at)
+    expect saved.song_in(at) == shown.song_in(at) and not clashes.has_clash(saved, at)
   }
 }
 
