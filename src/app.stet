@@ -338,7 +338,7 @@ fn App.show_saved(edit self, change: Change, take file: LogFile, take log: Log, 
 fn App.report_failed_save(edit self, change: Change, failure: SaveFailure) {
   match failure {
     :not_saved(reason) => @refuse(change, reason)
-    :unfinished(reason, file) => {
+    :in_doubt(reason, file) => {
       @file = Frozen.of(file)
       @message = :failed(
         "The file may have {change.in_file}, but saving didn't finish: {reason}. {change.retry}"

@@ -6,18 +6,26 @@ import ./song { Song }
 
 pub data Failure { message: Text }
 
-// Why a save failed, and whether the file may have the new log all the same. If so, the next try
-// should use this LogFile.
-pub type SaveFailure = not_saved(Text) | unfinished(Text, LogFile)
+pub type SaveFailure =
+  // The file doesn't have the new text, for this reason.
+  | not_saved(Text)
+  // The save failed, but the file has the new text or can't be read to tell. The next try should
+  // use this LogFile.
+  | in_doubt(Text, LogFile)
 
+// Who put a text in the file. Ctrl-T may take back only this program's own change.
+type Author = this_program | someone_else
+
+// A save that succeeds sets `text` and `author`, and clears `maybe_written`. One that ends in doubt
+// changes only `maybe_written`, which may therefore be set whoever the author is.
 pub type LogFile {
   path: Path,
   // What the file held when this program last read or saved it.
   pub readonly text: Text,
-  // False if that save found that someone else had already put the text there.
-  is_own: Bool = false,
-  // What this program may have written since, in a save that didn't finish.
-  unfinished: Text? = none,
+  // Who put that text there. It's none until the first save.
+  author: Author? = none,
+  // What this program may have written over it since, in a save that ended in doubt.
+  maybe_written: Text? = none,
 }
 
 pub fn open_log(path: Path, gap: Size) -> (LogFile, Log) {
@@ -42,10 +50,10 @@ pub fn LogFile.saved_with(self, log: Log) -> LogFile {
 pub fn LogFile.restored_to(self, earlier: LogFile) -> LogFile {
   claim if succeeds { io.update returned _ }
   claim if succeeds { result.text == earlier.text }
-  claim before io.update(path, _, _, _) { identical(path, @path) and @is_own }
+  claim before io.update(path, _, _, _) { identical(path, @path) and @author == :this_program }
   claim never uses files except [io.update, io.read]
 
-  if not @is_own {
+  if @author != :this_program {
     fail SaveFailure.not_saved("someone else had already made the same swap")
   }
 
@@ -54,26 +62,41 @@ pub fn LogFile.restored_to(self, earlier: LogFile) -> LogFile {
 
 // This won't write over a change that someone else has made.
 fn LogFile.overwritten_with(self, text: Str) -> LogFile {
-  var is_own = false
-  io.update(@path, contents => {
-    // A save that failed at its last sync has left the new text there, and may be tried again.
-    is_unchanged = contents is some(bytes) and bytes == @text.bytes
-    if not (is_unchanged or (contents is some(found) and found == text.bytes)) {
+  var author: Author? = none
+  io.update(@path, found => {
+    author = @author_of(text, found)
+    if author is none {
       fail SaveFailure.not_saved("the log file has changed. Quit and open it again")
     }
 
-    is_own = is_unchanged or @unfinished == text
     copy text.bytes
   }) catch io.Error(e) {
-    // The error doesn't say whether the new file had taken the old one's place.
-    reason = "{e.unquoted()}"
-    in_doubt = LogFile { ..self, unfinished: if is_own { text } else { @unfinished } }
-    left = io.read(@path) catch _ { fail SaveFailure.unfinished(reason, in_doubt) }
-    if left == text.bytes { fail SaveFailure.unfinished(reason, in_doubt) }
-    fail SaveFailure.not_saved(reason)
+    fail @failure_after(e, text, author)
   }
 
-  LogFile { path: @path, text, is_own }
+  LogFile { path: @path, text, author }
+}
+
+// Returns whose change it would be to save this text, given what's found in the file. Returns none
+// if the file has some other change, which the save would lose.
+fn LogFile.author_of(self, text: Str, found: [u8]?) -> Author? {
+  bytes = try found
+  if bytes == @text.bytes { return :this_program }
+  if bytes != text.bytes { return none }
+
+  // The text is there already. A save of ours may have left it, and then failed at its last sync.
+  if @maybe_written == text { :this_program } else { :someone_else }
+}
+
+// Works out what a failed save has left, since its error doesn't say whether the new file had taken
+// the old one's place. `author` is none if the save didn't get as far as reading the file.
+fn LogFile.failure_after(self, error: io.Error, text: Str, author: Author?) -> SaveFailure {
+  reason = "{error.unquoted()}"
+  may_have_text = (io.read(@path) == text.bytes) catch _ { true }
+  if not may_have_text { return :not_saved(reason) }
+
+  maybe_written = if author == :this_program { text } else { @maybe_written }
+  :in_doubt(reason, LogFile { ..self, maybe_written })
 }
 
 pub fn read_library(path: Path) -> List<Song> {
