@@ -47,23 +47,28 @@ pub fn Error.message(self) -> Text {
 }
 
 // Returns the line without the space around it, or none if it's blank or a comment.
-fn entry_in(line: Str) -> Str? {
-  entry = unicode.trim(line.trim_prefix("\u{feff}"))
-  if entry.is_empty() or entry.starts_with("#") { none } else { entry }
+fn trimmed_line(raw_line: Str) -> Str? {
+  line = unicode.trim(raw_line.trim_prefix("\u{feff}"))
+  if line.is_empty() or line.starts_with("#") { none } else { line }
 }
 
-fn each_entry(text: Str, handle: fn(Str) fails Problem) {
-  for index, line in text.split('\n').list() {
+fn each_trimmed_line(text: Str, handle: fn(Str) fails Problem) {
+  for index, raw_line in text.split('\n').list() {
     // Lines that end in a bare CR would otherwise be taken as part of one song or one comment.
-    if unicode.trim(line).has('\r') { fail Error.bad_line(index + 1, :control_character) }
+    if unicode.trim(raw_line).has('\r') { fail Error.bad_line(index + 1, :control_character) }
 
-    entry = entry_in(line) else continue
-    handle(entry) catch problem { fail Error.bad_line(index + 1, problem) }
+    line = trimmed_line(raw_line) else continue
+    handle(line) catch problem { fail Error.bad_line(index + 1, problem) }
   }
 }
 
-fn refuse_control_characters(text: Str) {
-  if text.bytes.any(byte => byte < ' ' and byte != '\t') { fail Problem.control_character }
+// Returns the length that a song's or a break's fields begin with, and the fields after it. A bad
+// length is none, and not a failure, since a mistake in the names is reported first.
+fn cut_length(fields: Str) -> (Length?, Str) {
+  if fields.bytes.any(byte => byte < ' ' and byte != '\t') { fail Problem.control_character }
+
+  (digits, some(rest)) = fields.cut('|') else fail Problem.missing_field
+  (times.parse_length(unicode.trim(digits)), rest)
 }
 
 // Taken as a song, a fixed break could be moved, and a fill wouldn't give way. A | counts as a
@@ -75,17 +80,15 @@ fn looks_like_break(names: Str) -> Bool {
 }
 
 // The title is the rest of the line, so it may have a | in it.
-fn parse_song(entry: Str) -> Song {
-  refuse_control_characters(entry)
-
-  (digits, some(names)) = entry.cut('|') else fail Problem.missing_field
+fn parse_song(fields: Str) -> Song {
+  (maybe_length, names) = cut_length(fields)
   (artist, some(title)) = names.cut('|') else fail Problem.missing_field
   if looks_like_break(names) { fail Problem.stray_bar }
   if unicode.trim(artist).is_empty() or unicode.trim(title).is_empty() {
     fail Problem.missing_field
   }
 
-  length = times.parse_length(unicode.trim(digits)) else fail Problem.bad_length
+  length = maybe_length else fail Problem.bad_length
   Song(length, unicode.trim(artist), unicode.trim(title))
 }
 
@@ -100,30 +103,28 @@ fn parse_timing(text: Str) -> Timing {
   }
 }
 
-fn parse_break(entry: Str) -> Entry {
-  refuse_control_characters(entry)
-
-  (digits, some(field)) = entry.cut('|') else fail Problem.missing_field
+fn parse_break(fields: Str) -> Entry {
+  (maybe_length, field) = cut_length(fields)
   opened = unicode.trim(field).strip_prefix("[") else fail Problem.not_a_break
   (name, some(words)) = opened.cut(']') else fail Problem.not_a_break
   if unicode.trim(name).is_empty() { fail Problem.blank_name }
 
-  length = times.parse_length(unicode.trim(digits)) else fail Problem.bad_length
+  length = maybe_length else fail Problem.bad_length
   timing = parse_timing(words)
   if not timing.allows(length) { fail Problem.outside_limits }
   :break(Break { name: unicode.trim(name), timing }, length)
 }
 
 // Only the number of fields tells a break from a song, whose artist may be in brackets too.
-fn parse_slot(entry: Str) -> (TimeOfDay, Entry) {
-  (time, some(rest)) = entry.cut('|') else fail Problem.missing_field
+fn parse_slot(line: Str) -> (TimeOfDay, Entry) {
+  (time, some(rest)) = line.cut('|') else fail Problem.missing_field
   start = times.parse_time(unicode.trim(time)) else fail Problem.bad_start
   (start, if rest.count("|") == 1 { parse_break(rest) } else { :song(parse_song(rest)) })
 }
 
 pub fn parse_library(text: Str) -> List<Song> {
   var songs = List<Song>()
-  each_entry(text, entry => songs.push(parse_song(entry)))
+  each_trimmed_line(text, line => songs.push(parse_song(line)))
   songs
 }
 
@@ -131,53 +132,53 @@ pub fn parse_library(text: Str) -> List<Song> {
 pub fn parse_log(text: Str, gap: Size) -> Log {
   claim if succeeds { result.slots.size > 0 and result.gap == gap }
 
-  var plays = List<Entry>(), first_start: TimeOfDay = 0, next_start: TimeOfDay = 0
-  each_entry(text, entry => {
-    (start, play) = parse_slot(entry)
-    if plays.is_empty() {
+  var entries = List<Entry>(), first_start: TimeOfDay = 0, next_start: TimeOfDay = 0
+  each_trimmed_line(text, line => {
+    (start, entry) = parse_slot(line)
+    if entries.is_empty() {
       first_start = start
     } else if start != next_start {
       fail Problem.not_back_to_back(next_start)
     }
 
-    next_start = time_of_day(Int(start) + play.length())
-    plays.push(play)
+    next_start = time_of_day(Int(start) + entry.length())
+    entries.push(entry)
   })
 
-  if plays.is_empty() { fail Error.no_slots }
-  Log(gap, first_start, plays)
+  if entries.is_empty() { fail Error.no_slots }
+  Log(gap, first_start, entries)
 }
 
 // Returns the text that the log was read from, brought up to date. Only what differs is rewritten,
 // so comments, spacing and line endings stay.
 pub fn rewrite_log(text: Str, log: Log) -> Text {
   var lines = List<Text>(), at = 0
-  for line in text.split('\n') {
-    if entry_in(line) is some(entry) {
-      lines.push(line.replace(entry, rewrite_slot(entry, log, at)))
+  for raw_line in text.split('\n') {
+    if trimmed_line(raw_line) is some(line) {
+      lines.push(raw_line.replace(line, rewrite_slot(line, log, at)))
       at += 1
     } else {
-      lines.push(line)
+      lines.push(raw_line)
     }
   }
 
   lines.join("\n")
 }
 
-fn rewrite_slot(entry: Str, log: Log, at: Size) -> Text {
-  (old_start, old_play) = parse_slot(entry) catch _ { panic("the log was read from this text") }
+fn rewrite_slot(line: Str, log: Log, at: Size) -> Text {
+  (old_start, old_entry) = parse_slot(line) catch _ { panic("the log was read from this text") }
   slot = log.slots[at]
-  if old_play is :song(old_song) and log.song_in(at) != old_song {
+  if old_entry is :song(old_song) and log.song_in(at) != old_song {
     song = log.song_in(at)
     return "{time_text(slot.start)} | {length_text(song.length)} | {song.artist} | {song.title}"
   }
 
-  var fields = entry.split('|').map(field => "{field}")
+  var fields = line.split('|').map(field => "{field}")
   if time_of_day(slot.start) != old_start {
     fields[0] = with_value(fields[0], time_text(slot.start))
   }
 
-  if slot.length != old_play.length() {
+  if slot.length != old_entry.length() {
     fields[1] = with_value(fields[1], length_text(slot.length))
   }
 

@@ -46,6 +46,20 @@ test "a mistake is reported with its line" {
   )
 }
 
+test "a line's mistakes are found in order: start, control characters, names, length, timing" {
+  (line, problem) = each(
+    ("0:00 | \x01 | B", Problem.control_character),
+    ("0:00 | \x01", Problem.control_character),
+    ("0:00 | A | ", Problem.missing_field),
+    ("0:00 | [News] | fixed", Problem.stray_bar),
+    ("0:00 | News", Problem.not_a_break),
+    ("0:00 | [ ]", Problem.blank_name),
+    ("0:00 | [News] fixd", Problem.bad_length),
+  )
+  expect parse_slot("01:00:00 | {line}") fails found and found == problem
+  expect parse_slot("1 o'clock | {line}") fails :bad_start
+}
+
 test "a swap rewrites its own line and the later times, and nothing else" {
   expected = overnight
     .replace("4:10 | Björk | Jóga", "1:00 | Wire | Mannequin")
