@@ -7,7 +7,7 @@ import ./opening { Opening }
 import ./refusals { fits }
 import ./separation { is_separated }
 import ./song { Song }
-import ./times { Length, TimeOfDay }
+import ./times { Length, TimeOfDay, change_text, time_text }
 
 // What one line of a log puts on the air.
 pub type Entry = song(Song) | break(Break, Length)
@@ -277,6 +277,11 @@ pub fn Log.take_back(edit self, at: Size, earlier: Log) {
 
 // `drift` is how much later than planned the hour ends, and is negative if it ends early.
 pub data Hour { top: Int, end: Int, drift: Int }
+
+pub fn Hour.summary(self) -> Text {
+  drift = if @drift == 0 { "no drift" } else { "drift {change_text(@drift)}" }
+  "The {time_text(@top).first_bytes(5)} hour ends at {time_text(@end)}, {drift}"
+}
 
 // A slot stays in the hour that it was planned for, even if a swap pushes it past the top of the
 // next. Otherwise the hour would lose a whole song, and seem to end early.

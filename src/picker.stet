@@ -1,15 +1,13 @@
-// The lower half of the screen: what's been typed, and the songs that could go in the slot.
+// The lower half of the screen, and its keys: what's been typed, the songs that could go in the
+// slot, and why others can't.
 import bytes
 import extra/term_ui as ui
 import extra/tui { Run, Style }
 import ./app { App }
+import ./focus
 import ./log { Log }
 import ./search { HeldBack, Letter }
-import ./song { Song }
 import ./times { change_text, length_text, time_text }
-import ./view
-
-pub const input_name = "search"
 
 // A reason wraps, since its times come after names of any length. The list needs room too.
 const max_summary_rows = 4
@@ -42,7 +40,7 @@ pub fn show(edit app: App, search_number: Int) {
     var typed = copy app.typed, is_entered = false
     ui.component("{search_number}", () => {
       is_entered =
-        ui.text_input(input_name, edit typed, placeholder: "Type part of a title or an artist")
+        ui.text_input(focus.search, edit typed, placeholder: "Type part of a title or an artist")
     })
 
     if typed != app.typed { app.search_for(typed) }
@@ -56,7 +54,7 @@ pub fn show(edit app: App, search_number: Int) {
     if ui.is_pressed(:escape, help: "back to the log") {
       app.dismiss_message()
       app.search_for("")
-      ui.focus(view.log_name)
+      ui.focus(focus.log)
     }
   })
 }
@@ -67,48 +65,6 @@ fn heading(log: Log, at: Size) -> Text {
     :song(_) => "Replace {log.song_in(at).title} at {start}"
     :break(pause) => "{pause.name} at {start}"
   }
-}
-
-// Enter doesn't confirm, so that holding it down can't swap a song.
-pub fn confirm_dialog(edit app: App) {
-  require app.is_confirming
-
-  // The song that's swapped in is the one that the dialog names.
-  claim before App.confirm_swap(confirmed) {
-    any ui.text(line, _, _, _) returned _ { line == "In   {song_text(confirmed.chosen_song())}" }
-  }
-
-  title = "Swap the song at {time_text(app.log.slots[app.slot].start)}?"
-  ui.dialog("confirm", title, width: :fixed(64), () => {
-    ui.text("Out  {song_text(app.log.song_in(app.slot))}")
-    ui.text("In   {song_text(app.chosen_song())}")
-
-    preview = app.log.preview(app.slot, app.chosen_song().length)
-    if preview.fills_growth != 0 { ui.text(fills_text(preview.fills_growth)) }
-    ui.text(view.hour_text(preview.hour))
-
-    if ui.is_pressed(:char('y'), help: "swap and save") or ui.is_pressed(:char('Y')) {
-      app.confirm_swap()
-      ui.focus(view.log_name)
-    }
-
-    if ui.is_pressed(:escape, help: "cancel") { app.cancel_swap() }
-
-    // Any other character is a no, so that a search that's typed here by mistake can't reach a y.
-    ui.on_event(event => {
-      if event is not :key(:char(_), :plain) { return false }
-      app.cancel_swap()
-      true
-    })
-
-    ui.key_help()
-  })
-}
-
-fn song_text(song: Song) -> Text { "{length_text(song.length)}  {song.title}, by {song.artist}" }
-
-fn fills_text(growth: Int) -> Text {
-  "Fills {if growth > 0 { "grow" } else { "shrink" }} by {length_text(growth.abs())}"
 }
 
 fn song_list(edit app: App) {

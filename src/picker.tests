@@ -45,7 +45,7 @@ test "whatever came before, what's typed or pasted in the log is the whole searc
   _ = desk.press("e")
   for input in inputs.first_items(30) { _ = desk.press(input.keys) }
   if desk.app.is_confirming { _ = desk.press(escape) }
-  if desk.session.focused_name() != view.log_name { _ = desk.press("\t") }
+  if desk.session.focused_name() != focus.log { _ = desk.press("\t") }
 
   first = each("e", "y", "{desk.app.typed}")
   _ = desk.press(if is_pasted { "{paste(first)}nder" } else { "{first}nder" })

@@ -1,13 +1,14 @@
-// What the screen shows, and what each key does.
+// The screen as a whole: the log's panel and its keys, the message, and Ctrl-T, Ctrl-R and Ctrl-Q.
+// The search is in picker.stet and the dialog in dialog.stet, each with its own keys.
 import extra/term_ui as ui
 import extra/tui { Style }
 import ./app { App }
 import ./clashes
-import ./log { Hour, Log }
+import ./dialog
+import ./focus
+import ./log { Log }
 import ./picker
 import ./times { change_text, length_text, time_text }
-
-pub const log_name = "log"
 
 const muted = Style { dim: true }
 const alarm = Style { color: :red, bold: true }
@@ -37,7 +38,7 @@ pub fn show(edit app: App) {
 
   if not app.is_confirming and ui.is_pressed(:char('t'), mods: :ctrl, help: "take back") {
     app.take_back()
-    if app.message is some(:done(_)) { ui.focus(log_name) }
+    if app.message is some(:done(_)) { ui.focus(focus.log) }
   }
 
   if ui.is_pressed(:char('r'), mods: :ctrl, help: "reload the library") { app.reload_library() }
@@ -49,12 +50,12 @@ pub fn show(edit app: App) {
   }
 
   ui.key_help()
-  if app.is_confirming { picker.confirm_dialog(edit app) }
+  if app.is_confirming { dialog.show(edit app) }
 }
 
 // The widgets' own keys aren't in the help line.
 fn hint() -> Str {
-  if ui.has_focus(picker.input_name) {
+  if ui.has_focus(focus.search) {
     "Up and Down choose a song, and Enter swaps it in."
   } else {
     "Up and Down choose a slot. Type to find a song for it."
@@ -63,17 +64,17 @@ fn hint() -> Str {
 
 fn log_panel(edit app: App, edit search_number: Int) {
   ui.panel("Log, with artists {length_text(app.log.gap)} apart", () => {
-    slot = ui.table_list(log_name, slot_columns, app.log.slots.size, app.slot, (at, column) => {
+    slot = ui.table_list(focus.log, slot_columns, app.log.slots.size, app.slot, (at, column) => {
       slot_cell(app.log.value, at, column)
     })
 
     if slot != app.slot { app.move_to(slot) }
-    if ui.is_pressed(:enter, help: "choose a song") { ui.focus(picker.input_name) }
+    if ui.is_pressed(:enter, help: "choose a song") { ui.focus(focus.search) }
     if ui.is_pressed(:escape) { app.dismiss_message() }
     ui.on_event(event => start_search(edit app, edit search_number, event))
 
     hour = app.log.hour_of(app.slot)
-    ui.label(hour_text(hour), style: if hour.drift == 0 { muted } else { moved })
+    ui.label(hour.summary(), style: if hour.drift == 0 { muted } else { moved })
   })
 }
 
@@ -85,7 +86,7 @@ fn start_search(edit app: App, edit search_number: Int, event: tui.Event) -> Boo
     else => return false
   }
 
-  ui.focus(picker.input_name)
+  ui.focus(focus.search)
   true
 }
 
@@ -125,9 +126,4 @@ fn title_or_timing(log: Log, at: Size) -> Text {
     :song(_) => log.song_in(at).title
     :break(pause) => pause.timing.words()
   }
-}
-
-pub fn hour_text(hour: Hour) -> Text {
-  drift = if hour.drift == 0 { "no drift" } else { "drift {change_text(hour.drift)}" }
-  "The {time_text(hour.top).first_bytes(5)} hour ends at {time_text(hour.end)}, {drift}"
 }
