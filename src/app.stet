@@ -328,6 +328,9 @@ pub fn App.take_back(edit self) {
 fn App.show_saved(edit self, change: Change, take file: LogFile, take log: Log, slot: Size) {
   require @log.has_song(slot), log.has_song(slot)
   proved require @library.is_loaded_in(log)
+  claim @message is some(:done(_)) and @last_swap is none
+  claim identical(@file.value, file) and identical(@log.value, log)
+  claim @slot == slot and @typed == "" and not @is_confirming
 
   @message = :done("{change.done}: {log.song_in(slot).title} replaces {@log.song_in(slot).title}")
   @last_swap = none
@@ -336,6 +339,13 @@ fn App.show_saved(edit self, change: Change, take file: LogFile, take log: Log, 
 }
 
 fn App.report_failed_save(edit self, change: Change, failure: SaveFailure) {
+  claim @message is some(:failed(_))
+  claim if failure is :in_doubt(_, file) {
+    identical(@file.value, file)
+  } else {
+    identical(@file, old @file)
+  }
+
   match failure {
     :not_saved(reason) => @refuse(change, reason)
     :in_doubt(reason, file) => {

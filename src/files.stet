@@ -40,6 +40,7 @@ pub fn open_log(path: Path, gap: Size) -> (LogFile, Log) {
 pub fn LogFile.saved_with(self, log: Log) -> LogFile {
   claim if succeeds { io.update returned _ }
   claim if succeeds { result.text == format.rewrite_log(@text, log) }
+  claim if fails :in_doubt(_, file) { file.text == @text }
   claim before io.update(path, _, _, _) { identical(path, @path) }
   claim never uses files except [io.update, io.read]
 
@@ -50,6 +51,7 @@ pub fn LogFile.saved_with(self, log: Log) -> LogFile {
 pub fn LogFile.restored_to(self, earlier: LogFile) -> LogFile {
   claim if succeeds { io.update returned _ }
   claim if succeeds { result.text == earlier.text }
+  claim if fails :in_doubt(_, file) { file.text == @text }
   claim before io.update(path, _, _, _) { identical(path, @path) and @author == :this_program }
   claim never uses files except [io.update, io.read]
 

@@ -82,6 +82,7 @@ pub fn Opening.new(log: Log, at: Size) -> Opening {
       .map(need => Limit { pair: need.pair, length: need.lengths.longest }),
   }
 
+  // The rest is proof: each reason is true, a true reason bars its song, and any other song fits.
   prove every length: Int {
     if length > 0 {
       moves_fixed_break(log, at, length) == not (on_time.shortest <= length <= on_time.longest)
@@ -165,25 +166,7 @@ fn lengths_for(log: Log, at: Size, slack: [Slack], pair: Pair) -> Lengths {
   claim allows_just(log, at, pair, result)
 
   proof fills.slack_adds_up(log, at, slack, pair.earlier, pair.later)
-
-  // The rest changes by what the fills leave of the change at each end of it.
-  prove every length: Int {
-    change = length - log.slots[at].length
-    rest_after(log, at, length, pair.earlier, pair.later)
-      == rest_between(log, pair.earlier, pair.later)
-        + (if pair.earlier < at < pair.later { change } else { 0 })
-        - min(max(change, -slack[pair.later].grow), slack[pair.later].shrink)
-        + min(max(change, -slack[pair.earlier].grow), slack[pair.earlier].shrink)
-  } by {
-    if at < pair.later {
-      fills.slack_gives_shift(log, at, slack, length - log.slots[at].length, pair.later)
-    }
-
-    // The earlier play's end moves with the next slot's start.
-    if at <= pair.earlier {
-      fills.slack_gives_shift(log, at, slack, length - log.slots[at].length, pair.earlier + 1)
-    }
-  }
+  proof slack_gives_rest(log, at, slack, pair)
 
   length = log.slots[at].length
   missing = shortfall(log, pair)

@@ -52,6 +52,29 @@ spec fn covers_near_plays(log: Log, at: Size, nearby: Map<Text, NearPlay>, end: 
   }
 }
 
+// A pair's rest changes by what the fills leave of the change at each end of it.
+proof fn slack_gives_rest(log: Log, at: Size, slack: [Slack], pair: Pair) {
+  require is_slack_after(log, at, slack), pair.earlier < pair.later < log.slots.size
+  require log.has_song(pair.earlier)
+  claim every length: Int {
+    change = length - log.slots[at].length
+    rest_after(log, at, length, pair.earlier, pair.later)
+      == rest_between(log, pair.earlier, pair.later)
+        + (if pair.earlier < at < pair.later { change } else { 0 })
+        - min(max(change, -slack[pair.later].grow), slack[pair.later].shrink)
+        + min(max(change, -slack[pair.earlier].grow), slack[pair.earlier].shrink)
+  } by {
+    if at < pair.later {
+      fills.slack_gives_shift(log, at, slack, length - log.slots[at].length, pair.later)
+    }
+
+    // The earlier play's end moves with the next slot's start.
+    if at <= pair.earlier {
+      fills.slack_gives_shift(log, at, slack, length - log.slots[at].length, pair.earlier + 1)
+    }
+  }
+}
+
 // If each play keeps the gap from the same artist's one before it, it keeps it from the rest.
 proof fn only_nearest_plays_count(log: Log, at: Size, pairs: [Pair], song: Song) {
   require log.has_song(at), covers_repeats(log, at, pairs, log.slots.size)

@@ -36,6 +36,8 @@ pub fn begin_search(edit app: App, edit search_number: Int, typed: Str) {
 }
 
 pub fn show(edit app: App, search_number: Int) {
+  claim app.log.gap == (old app).log.gap
+
   ui.panel(heading(app.log.value, app.slot), () => {
     var typed = copy app.typed, is_entered = false
     ui.component("{search_number}", () => {

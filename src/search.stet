@@ -68,15 +68,8 @@ spec fn is_held_back(log: Log, at: Size, id: Id<Song>) -> Bool {
 // A song is offered if it fits, and isn't the one that's being replaced.
 pub fn Offers.new(log: Log, at: Size, matches: [Id<Song>]) -> Offers {
   require at < log.slots.size
-  claim every id in result.songs { log.songs.has(id) and fits(log, at, log.songs.at(id)) }
-  claim every id in matches {
-    if log.has_song(at) {
-      song = log.songs.at(id)
-      if fits(log, at, song) and not song.is_same_track(log.song_in(at)) { result.songs.has(id) }
-    }
-  }
 
-  // Nothing else is offered, and the offers keep their ranking.
+  // Just the matches that can replace the song are offered, and they keep their ranking.
   claim result.songs == matches.filter(id => can_replace(log, at, id))
 
   // The count is exact, and the reason is a true one for the best of those songs.

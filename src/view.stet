@@ -32,6 +32,8 @@ pub fn show(edit app: App) {
   }
 
   picker.with_search_number((edit search_number) => {
+    invariant app.log.gap == (old app).log.gap
+
     log_panel(edit app, edit search_number)
     picker.show(edit app, search_number)
   })
@@ -63,6 +65,8 @@ fn hint() -> Str {
 }
 
 fn log_panel(edit app: App, edit search_number: Int) {
+  claim app.log.gap == (old app).log.gap
+
   ui.panel("Log, with artists {length_text(app.log.gap)} apart", () => {
     slot = ui.table_list(focus.log, slot_columns, app.log.slots.size, app.slot, (at, column) => {
       slot_cell(app.log.value, at, column)
@@ -80,6 +84,8 @@ fn log_panel(edit app: App, edit search_number: Int) {
 
 // Typing in the log begins a new search.
 fn start_search(edit app: App, edit search_number: Int, event: tui.Event) -> Bool {
+  claim app.log.gap == (old app).log.gap
+
   match event {
     :key(:char(letter), :plain) => picker.begin_search(edit app, edit search_number, "{letter}")
     :paste(text) => picker.begin_search(edit app, edit search_number, text.words().list().join(" "))
