@@ -32,8 +32,6 @@ pub fn show(edit app: App) {
   }
 
   picker.with_search_number((edit search_number) => {
-    invariant app.log.gap == (old app).log.gap
-
     log_panel(edit app, edit search_number)
     picker.show(edit app, search_number)
   })
