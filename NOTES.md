@@ -25,13 +25,11 @@ None.
 - A length is from one second to under a day, written M:SS or H:MM:SS. A title may contain `|`, and an artist may not, so a log's line of three fields is a break, and a longer one is a song. The library has no breaks.
 - A break's `fill`, `to` and `fixed` are in lower case. Any spaces may come between those words and the limits, and none is needed after the `]`. Spaces around its name don't count.
 - A log with a hole or an overlap between slots is refused, with the line and the expected time. A log with no slots is refused too.
-- A log's line in the library isn't refused. `00:03:43 | 4:50 | Can | Spoon` is a song of 3:43 by "4:50", called "Can | Spoon".
 - A slot's song needn't be in the library, and keeps the log's length even if the library gives another.
 - A library that can't be read at Ctrl-R is reported, and the one before it stays in use.
 
 **Names and the search**
 - Ignoring case and accents also makes "æ" equal "ae", "ß" equal "ss" and a full-width character equal the plain one, and takes ʻ ʼ ′ as `'`, „ ″ as `"` and − as `-`. Any Unicode white space counts as a space. That goes for comparing names and for the search.
-- … doesn't count as `...`, and ´ and a backtick don't count as `'`. So "Guns N´ Roses" and "Guns N' Roses" are two artists.
 - Spaces separate the search's words, which may come in any order. A mark that matches is lit like any letter. With nothing typed, the list is in the library's order.
 
 **The list**
