@@ -1,5 +1,6 @@
-// Works a random station through the real view, beside a plain model that's written from SPEC.md
-// and NOTES.md. The model shares no code with the program, and sees only the screen and the files.
+// Works a random station through the real view, beside a plain model that's written from SPEC.md,
+// README.md and NOTES.md. The model shares no code with the program, and sees only the screen and
+// the files.
 import random { Rng }
 import system { FakeDisk }
 import ./desk { Desk, saved_log, write_library }

@@ -121,7 +121,7 @@ fn random_entry(edit rng: random.Rng) -> Entry {
   }
 }
 
-// NOTES.md's words, a second at a time. Returns each slot's length after the swap, or none if the
+// README.md's words, a second at a time. Returns each slot's length after the swap, or none if the
 // song is held back.
 fn model_swap(entries: [Entry], at: Size, song: Song, gap: Int) -> List<Int>? {
   before = entries.map(entry => Int(entry.length()))
